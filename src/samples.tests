@@ -1,0 +1,24 @@
+// Changes for the tests to build histories from.
+import ./change { Change, Identity, Mark, Point, Session, Tag, last_number }
+
+// The change that a boot with this mark makes at a point in ann's history.
+pub fn change_at(point: Point, mark: Mark, stamp: Int = 0, value: Str = "dark") -> Change {
+  number = last_number(point) + 1
+  session = match point {
+    :after(last) if last.session.mark == mark => last.session
+    else => Session { mark, first: number }
+  }
+
+  Change {
+    tag: Tag { session, number },
+    follows: point,
+    made_as: Identity { origin: "ann" },
+    stamp,
+    key: "theme",
+    value,
+  }
+}
+
+pub fn first_change(mark: Mark) -> Change { change_at(:start("ann"), mark) }
+
+pub fn change_after(last: Change, mark: Mark) -> Change { change_at(:after(last.tag), mark) }
