@@ -1,11 +1,13 @@
 // Every change that a laptop knows of. Each change follows another, so one laptop's changes form a
 // line, until a restore or a clone makes it fork into a tree.
-import ./change { Change, Point, Tag }
+import ./change { Change, Identity, Point, Tag }
 
 pub type History {
   pub readonly changes: Map<Tag, Change> = Map(),
   // The changes that directly follow each point. More than one is a fork.
   pub readonly followers: Map<Point, List<Tag>> = Map(),
+  // The identity that each change is filed under now. Only this is touched by relabeling.
+  pub readonly labels: Map<Tag, Identity> = Map(),
 }
 
 pub fn History.new() -> History { History {} }
@@ -22,12 +24,67 @@ pub fn History.is_fork(self, point: Point) -> Bool {
   @followers.get(point) is some(tags) and tags.size > 1
 }
 
+// The identity that leads up to this point.
+pub fn History.identity_at(self, point: Point) -> Identity {
+  require @reaches(point)
+
+  match point {
+    :start(laptop) => Identity { origin: laptop }
+    :after(tag) => @labels[tag]
+  }
+}
+
+// The identity that a new change would get. If its number is taken, it starts a branch.
+pub fn History.label_for(self, tag: Tag, follows: Point) -> Identity {
+  require @reaches(follows)
+
+  trunk = @identity_at(follows)
+  if @followers.has(follows) { Identity { origin: trunk.origin, branch: tag } } else { trunk }
+}
+
+// Whether a change was made past a fork that its laptop didn't know of, so that it needed a new
+// label to keep from being mistaken for another change.
+pub fn History.is_rescued(self, tag: Tag) -> Bool {
+  require @changes.has(tag)
+
+  first_number(@labels[tag]) > first_number(@changes[tag].made_as)
+}
+
+fn first_number(identity: Identity) -> Int { identity.branch?.number else 0 }
+
 // Returns whether the change was added. A repeat isn't, and nor is one that has come before the
 // change that it follows, which the next meeting will bring again.
 pub fn History.add(edit self, change: Change) -> Bool {
   if @changes.has(change.tag) or not @reaches(change.follows) { return false }
 
+  label = @label_for(change.tag, change.follows)
+  rival = only_follower(@followers, change.follows)
   @changes[change.tag] = change
+  @labels[change.tag] = label
   @followers.get_or_insert(change.follows, []).push(change.tag)
+
+  if rival is some(first) {
+    relabel(edit @labels, @followers, first, Identity { origin: label.origin, branch: first })
+  }
+
   true
+}
+
+fn only_follower(followers: Map<Point, List<Tag>>, point: Point) -> Tag? {
+  tags = try followers.get(point)
+  if tags.size == 1 { tags[0] } else { none }
+}
+
+// Relabels a branch, up to its end or to a later fork, whose branches keep their own identities.
+fn relabel(
+  edit labels: Map<Tag, Identity>,
+  followers: Map<Point, List<Tag>>,
+  first: Tag,
+  identity: Identity,
+) {
+  var tag = first
+  loop {
+    labels[tag] = identity
+    tag = only_follower(followers, :after(tag)) else return
+  }
 }

@@ -36,3 +36,37 @@ test "a change isn't added before the one that it follows" {
   expect not history.add(change_after(first_change(1), 1))
   expect history == History()
 }
+
+fn branch_of(first: Change) -> Identity { Identity { origin: "ann", branch: first.tag } }
+
+test "a fork relabels both branches, and leaves what they share alone" {
+  trunk = first_change(1)
+  left = change_after(trunk, 1)
+  left_end = change_after(left, 2)
+  right = change_after(trunk, 3)
+  history = history_of([trunk, left, left_end, right])
+
+  expect history.labels.values()
+    == [Identity { origin: "ann" }, branch_of(left), branch_of(left), branch_of(right)]
+  expect history.changes.keys().map(tag => history.is_rescued(tag)) == [false, true, true, true]
+}
+
+test "forks within forks get the same labels in whichever order they're found" {
+  trunk = first_change(1)
+  middle = change_after(trunk, 1)
+  end = change_after(middle, 1)
+  early = change_after(trunk, 2)
+  late = change_after(middle, 3)
+  history = history_of([trunk, middle, end, late, early])
+
+  expect history.labels == history_of([trunk, early, middle, late, end]).labels
+  expect [middle, end, early, late].all(first => history.labels[first.tag] == branch_of(first))
+}
+
+test "a change made under its branch's new identity needs no rescue" {
+  left = first_change(1)
+  informed = Change { ..change_after(left, 1), made_as: branch_of(left) }
+
+  expect not history_of([left, first_change(2), informed]).is_rescued(informed.tag)
+  expect not history_of([left, informed]).is_rescued(informed.tag)
+}
