@@ -1,6 +1,7 @@
 // Every change that a laptop knows of. Each change follows another, so one laptop's changes form a
 // line, until a restore or a clone makes it fork into a tree.
 import ./change { Change, Identity, Point, Tag }
+import ./sessions { Sessions }
 
 pub type History {
   pub readonly changes: Map<Tag, Change> = Map(),
@@ -8,6 +9,7 @@ pub type History {
   pub readonly followers: Map<Point, List<Tag>> = Map(),
   // The identity that each change is filed under now. Only this is touched by relabeling.
   pub readonly labels: Map<Tag, Identity> = Map(),
+  pub readonly sessions: Sessions = Sessions {},
 }
 
 pub fn History.new() -> History { History {} }
@@ -52,6 +54,11 @@ pub fn History.is_rescued(self, tag: Tag) -> Bool {
 
 fn first_number(identity: Identity) -> Int { identity.branch?.number else 0 }
 
+// The changes that a laptop with these sessions lacks, each after the one that it follows.
+pub fn History.missing_from(self, theirs: Sessions) -> List<Change> {
+  @sessions.beyond(theirs).sorted_by(tag => tag.number).map(tag => @changes[tag])
+}
+
 // Returns whether the change was added. A repeat isn't, and nor is one that has come before the
 // change that it follows, which the next meeting will bring again.
 pub fn History.add(edit self, change: Change) -> Bool {
@@ -62,6 +69,7 @@ pub fn History.add(edit self, change: Change) -> Bool {
   @changes[change.tag] = change
   @labels[change.tag] = label
   @followers.get_or_insert(change.follows, []).push(change.tag)
+  @sessions.last_numbers[change.tag.session] = change.tag.number
 
   if rival is some(first) {
     relabel(edit @labels, @followers, first, Identity { origin: label.origin, branch: first })

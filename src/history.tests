@@ -70,3 +70,24 @@ test "a change made under its branch's new identity needs no rescue" {
   expect not history_of([left, first_change(2), informed]).is_rescued(informed.tag)
   expect not history_of([left, informed]).is_rescued(informed.tag)
 }
+
+test "comparing sessions shows what each side lacks, even when their numbers match" {
+  trunk = first_change(1)
+  before_restore = change_after(trunk, 1)
+  after_restore = change_after(trunk, 2)
+  peer = history_of([trunk, before_restore])
+  restored = history_of([trunk, after_restore])
+
+  expect peer.missing_from(restored.sessions) == [before_restore]
+  expect restored.missing_from(peer.sessions) == [after_restore]
+  expect peer.missing_from(peer.sessions).is_empty()
+}
+
+test "what's missing comes in an order in which it can be added" {
+  one = first_change(9)
+  two = change_after(one, 3)
+  three = change_after(two, 9)
+  history = history_of([one, two, three, change_after(one, 9)])
+
+  expect history_of(history.missing_from(Sessions {})).changes == history.changes
+}
