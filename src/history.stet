@@ -26,6 +26,13 @@ pub fn History.is_fork(self, point: Point) -> Bool {
   @followers.get(point) is some(tags) and tags.size > 1
 }
 
+// Follows a branch from this point to where it stops or forks.
+pub fn History.end_of_branch(self, from: Point) -> Point {
+  var point = from
+  while only_follower(@followers, point) is some(next) { point = :after(next) }
+  point
+}
+
 // The identity that leads up to this point.
 pub fn History.identity_at(self, point: Point) -> Identity {
   require @reaches(point)

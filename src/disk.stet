@@ -1,0 +1,52 @@
+// All that a laptop saves, and so all that a backup or a clone copies.
+import ./change { Change, Identity, Mark, Point, Session, Tag, last_number }
+import ./history { History }
+import ./settings { Settings }
+
+pub type Disk {
+  pub readonly history: History = History(),
+  pub readonly settings: Settings = Settings(),
+  head: Point,  // Just after the last edit that was made on this disk.
+}
+
+// Each laptop that's set up from scratch needs a name of its own.
+pub fn Disk.new(name: Str) -> Disk { Disk { head: :start(name) } }
+
+// The identity follows the label of the laptop's own last edit, so a fork gives it a new one.
+pub fn Disk.identity(self) -> Identity { @history.identity_at(@head) }
+
+// Makes an edit during the boot that drew this mark.
+pub fn Disk.set(edit self, key: Str, value: Str, mark: Mark, now: Int) -> Change {
+  // Another copy of this disk may have gone on from the head. Skip the numbers known to be used.
+  follows = @history.end_of_branch(@head)
+  tag = next_tag(follows, mark)
+  change = Change {
+    tag,
+    follows,
+    made_as: @history.label_for(tag, follows),
+    stamp: @settings.next_stamp(key, now),
+    key,
+    value,
+  }
+
+  if not @keep(change) { panic("two boots drew the same session mark") }
+  @head = :after(tag)
+  change
+}
+
+// A session goes on for as long as one boot's changes directly follow each other.
+fn next_tag(follows: Point, mark: Mark) -> Tag {
+  number = last_number(follows) + 1
+  if follows is :after(last) and last.session.mark == mark {
+    Tag { session: last.session, number }
+  } else {
+    Tag { session: Session { mark, first: number }, number }
+  }
+}
+
+// Returns whether the change was added to the history.
+pub fn Disk.keep(edit self, change: Change) -> Bool {
+  is_added = @history.add(change)
+  if is_added { @settings.apply(change) }
+  is_added
+}
