@@ -42,11 +42,12 @@ fn link(a: Str, b: Str) -> (Text, Text) {
   if a < b { (a, b) } else { (b, a) }
 }
 
-pub fn Network.send(edit self, take packet: Packet, now: Int) {
+// Returns false if the packet is lost.
+pub fn Network.send(edit self, take packet: Packet, now: Int) -> Bool {
   @traffic.sent += 1
   if @cuts.has(link(packet.from, packet.to)) or @rng.below(100) < @faults.loss {
     @traffic.lost += 1
-    return
+    return false
   }
 
   if @rng.below(100) < @faults.repeat {
@@ -55,6 +56,7 @@ pub fn Network.send(edit self, take packet: Packet, now: Int) {
   }
 
   @launch(packet, now)
+  true
 }
 
 fn Network.launch(edit self, take packet: Packet, now: Int) {

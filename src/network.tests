@@ -2,7 +2,7 @@ fn packet_to(name: Str) -> Packet { Packet { from: "ann", to: name, message: :de
 
 // Sends a packet to each name at tick 10, and returns when and where they arrive.
 fn Network.arrivals(edit self, names: [Text]) -> List<(Int, Text)> {
-  for name in names { @send(packet_to(name), 10) }
+  for name in names { _ = @send(packet_to(name), 10) }
   var arrivals = List<(Int, Text)>()
   while @next_due() is some(due) { arrivals.push((due, @take_next().to)) }
   arrivals

@@ -20,6 +20,9 @@ pub type Node { pub readonly disk: Disk, mark: Mark }
 // A node can't tell a restart from a restore or a clone, so all three boot the same way.
 pub fn Node.boot(take disk: Disk, fresh_mark: Mark) -> Node { Node { disk, mark: fresh_mark } }
 
+// A crash or a shutdown leaves just the disk.
+pub fn Node.stop(take self) -> Disk { take @disk }
+
 pub fn Node.set(edit self, key: Str, value: Str, now: Int) -> Change {
   @disk.set(key, value, @mark, now)
 }

@@ -1,0 +1,17 @@
+// The things that can happen in a simulation.
+import ./network { Faults }
+
+pub type Step =
+  | laptop(name: Text)
+  | set(laptop: Text, key: Text, value: Text)
+  | sync(laptop: Text, peer: Text)
+  | backup(laptop: Text, backup: Text)
+  | restore(laptop: Text, backup: Text)
+  | clone(laptop: Text, name: Text)
+  | crash(laptop: Text)
+  | restart(laptop: Text)
+  | cut(laptop: Text, peer: Text)
+  | mend(laptop: Text, peer: Text)
+  | links(Faults)
+  | wait(ticks: u32)
+  | show(laptop: Text)

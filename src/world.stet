@@ -1,0 +1,220 @@
+// Simulated laptops, their backups and the network between them. The same seed and steps always
+// give the same events.
+import random
+import ./change { Change, Identity, Point }
+import ./disk { Disk }
+import ./network { Network, Packet }
+import ./node { Node, Receipt }
+import ./step { Step }
+
+type Machine = running(Node) | off(Disk)
+
+pub type Mistake =
+  | no_laptop(Text)
+  | no_backup(Text)
+  | name_taken(Text)
+  | is_off(Text)
+  | own_peer(Text)
+
+pub data Event { laptop: Text, news: News }
+
+pub type News =
+  | saved(Change)
+  | received(from: Text, count: Int)
+  | found_fork(Point, trunk: Identity, branches: List<Identity>)
+  | renamed(Identity)
+  | rescued(Change, label: Identity)
+  | lost_message(to: Text)
+  | missed_message(from: Text)
+  | showed(Identity, settings: Map<Text, Change>)
+
+pub type World {
+  pub readonly now: Int = 0,
+  pub readonly network: Network,
+  machines: Map<Text, Machine> = Map(),
+  backups: Map<Text, Disk> = Map(),
+  marks: random.Rng,
+  events: List<Event> = [],  // Those of the step that's being taken.
+}
+
+pub fn World.new(seed: u64) -> World {
+  World { network: Network(random.stream(seed, 1)), marks: random.stream(seed, 2) }
+}
+
+pub fn World.names(self) -> List<Text> { @machines.keys() }
+
+pub fn World.disk(self, laptop: Str) -> read Disk {
+  match @machines.get(laptop) else panic("the laptop exists") {
+    :running(node) => node.disk
+    :off(disk) => disk
+  }
+}
+
+// Takes a step, which lasts one tick unless it's a wait, and delivers the messages that fall due.
+pub fn World.run(edit self, step: Step) -> List<Event> {
+  @apply(step)
+  @deliver_until(@now + if step is :wait(ticks) { Int(ticks) } else { 1 })
+  replace(edit @events, [])
+}
+
+// Ends every fault, boots the laptops that are off, and has everyone meet.
+pub fn World.settle(edit self) -> List<Event> {
+  names = @names()
+  @network.heal()
+  for name in names {
+    if @machines[name] is :off(_) { @boot(name, @remove_disk(name)) }
+  }
+
+  while @network.next_due() is some(due) { @deliver_until(due + 1) }
+
+  // The first laptop gathers every change in one round, and hands them all out in the next.
+  for _ in 0..2 {
+    for peer in 1..names.size {
+      @call(names[0], names[peer]) catch _ { panic("every laptop is running") }
+      @deliver_until(@now + 1)
+    }
+  }
+
+  replace(edit @events, [])
+}
+
+fn World.apply(edit self, step: Step) {
+  match step {
+    :laptop(name) => @add_laptop(name, Disk(name))
+    :set(laptop, key, value) => @set(laptop, key, value)
+    :sync(laptop, peer) => {
+      @check_link(laptop, peer)
+      @call(laptop, peer)
+    }
+    :backup(laptop, backup) => @backups[backup] = @copy_disk(laptop)
+    :restore(laptop, backup) => @restore(laptop, backup)
+    :clone(laptop, name) => @add_laptop(name, @copy_disk(laptop))
+    :crash(laptop) => {
+      @check_laptop(laptop)
+      @machines[laptop] = :off(@remove_disk(laptop))
+    }
+    :restart(laptop) => {
+      @check_laptop(laptop)
+      @boot(laptop, @remove_disk(laptop))
+    }
+    :cut(laptop, peer) => {
+      @check_link(laptop, peer)
+      @network.cut(laptop, peer)
+    }
+    :mend(laptop, peer) => {
+      @check_link(laptop, peer)
+      @network.mend(laptop, peer)
+    }
+    :links(faults) => @network.faults = faults
+    :wait(_) => {}
+    :show(laptop) => {
+      @check_laptop(laptop)
+      @tell(laptop, :showed(@disk(laptop).identity(), @disk(laptop).settings.winners))
+    }
+  }
+}
+
+fn World.check_laptop(self, laptop: Str) {
+  if not @machines.has(laptop) { fail Mistake.no_laptop(laptop) }
+}
+
+fn World.check_link(self, laptop: Str, peer: Str) {
+  @check_laptop(laptop)
+  @check_laptop(peer)
+  if laptop == peer { fail Mistake.own_peer(laptop) }
+}
+
+fn World.copy_disk(self, laptop: Str) -> Disk {
+  @check_laptop(laptop)
+  @disk(laptop)
+}
+
+// Stops a laptop and leaves it a blank disk, so that the real one can be put back without a copy.
+fn World.remove_disk(edit self, laptop: Str) -> Disk {
+  match replace(edit @machines[laptop], :off(Disk(laptop))) {
+    :running(node) => node.stop()
+    :off(disk) => disk
+  }
+}
+
+fn World.add_laptop(edit self, name: Str, take disk: Disk) {
+  if @machines.has(name) { fail Mistake.name_taken(name) }
+  @boot(name, disk)
+}
+
+fn World.boot(edit self, laptop: Str, take disk: Disk) {
+  @machines[laptop] = :running(Node.boot(disk, @marks.next()))
+}
+
+fn World.restore(edit self, laptop: Str, backup: Str) {
+  @check_laptop(laptop)
+  saved = @backups.get(backup) else fail Mistake.no_backup(backup)
+  @boot(laptop, saved)
+}
+
+fn World.set(edit self, laptop: Str, key: Str, value: Str) {
+  @check_laptop(laptop)
+  :running(node) = edit @machines[laptop] else fail Mistake.is_off(laptop)
+  identity = node.disk.identity()
+  change = node.set(key, value, @now)
+  @tell_if_renamed(laptop, identity)
+  @tell(laptop, :saved(change))
+}
+
+fn World.call(edit self, laptop: Str, peer: Str) {
+  :running(node) = @machines[laptop] else fail Mistake.is_off(laptop)
+  @send(Packet { from: laptop, to: peer, message: node.hello() })
+}
+
+fn World.send(edit self, take packet: Packet) {
+  loss = Event { laptop: packet.from, news: :lost_message(packet.to) }
+  if not @network.send(packet, @now) { @events.push(loss) }
+}
+
+// Moves the clock to `end`, delivering what's due before then, and any replies that are too.
+fn World.deliver_until(edit self, end: Int) {
+  while @network.next_due() is some(due) and due < end {
+    @now = due
+    @deliver(@network.take_next())
+  }
+
+  @now = end
+}
+
+fn World.deliver(edit self, packet: Packet) {
+  laptop = packet.to
+  :running(node) = edit @machines[laptop] else return @tell(laptop, :missed_message(packet.from))
+  identity = node.disk.identity()
+  receipt = node.receive(packet.message)
+
+  @events.append(news_of(receipt, node.disk, packet.from).map(news => Event { laptop, news }))
+  @tell_if_renamed(laptop, identity)
+  if take receipt.reply is some(message) {
+    @send(Packet { from: laptop, to: packet.from, message })
+  }
+}
+
+fn news_of(receipt: Receipt, disk: Disk, from: Str) -> List<News> {
+  history = disk.history
+  var news = List<News>()
+  if not receipt.added.is_empty() { news.push(:received(from, receipt.added.size)) }
+  for point in receipt.forks {
+    branches = history.followers[point].map(first => history.labels[first])
+    news.push(:found_fork(point, history.identity_at(point), branches))
+  }
+
+  for tag in receipt.added {
+    if history.is_rescued(tag) {
+      news.push(:rescued(history.changes[tag], history.labels[tag]))
+    }
+  }
+
+  news
+}
+
+fn World.tell_if_renamed(edit self, laptop: Str, old_identity: Identity) {
+  identity = @disk(laptop).identity()
+  if identity != old_identity { @tell(laptop, :renamed(identity)) }
+}
+
+fn World.tell(edit self, laptop: Str, take news: News) { @events.push(Event { laptop, news }) }

@@ -1,0 +1,63 @@
+import ./network { Faults }
+
+fn World.play(edit self, steps: [Step]) -> List<Event> { steps.flat_map(step => @run(step)) }
+
+fn ann_and_bob() -> World {
+  var world = World(1)
+  _ = world.play([:laptop("ann"), :laptop("bob"), :set("ann", "theme", "dark")])
+  world
+}
+
+fn fork_finders(events: [Event]) -> List<Text> {
+  events.filter(event => event.news is :found_fork(_, _, _)).map(event => copy event.laptop)
+}
+
+test "a peer finds a clone's fork before the two copies have met" {
+  var world = ann_and_bob()
+  events = world.play([
+    :clone("ann", "twin"),
+    :set("ann", "font", "12"),
+    :set("twin", "volume", "3"),
+    :sync("ann", "bob"),
+    :sync("twin", "bob"),
+  ])
+
+  expect fork_finders(events) == ["twin", "bob"]
+  expect world.disk("ann").identity() == Identity { origin: "ann" }
+  expect fork_finders(world.settle()) == ["ann"]
+  expect Set.of(world.names().map(name => world.disk(name).identity())).size == 3
+}
+
+test "a laptop that has crashed misses messages, and keeps its disk" {
+  var world = ann_and_bob()
+  expect world.play([:crash("ann"), :sync("bob", "ann")])
+    == [Event { laptop: "ann", news: :missed_message("bob") }]
+  expect world.play([:restart("ann"), :sync("bob", "ann")])
+    == [Event { laptop: "bob", news: :received("ann", 1) }]
+}
+
+test "a slow meeting goes on during a wait" {
+  var world = ann_and_bob()
+  expect world.play([:links(Faults { delay: 1000 }), :sync("ann", "bob")]).is_empty()
+  expect world.run(:wait(3000)) == [Event { laptop: "bob", news: :received("ann", 1) }]
+}
+
+test "settling reaches a laptop that's off behind a cut link" {
+  var world = ann_and_bob()
+  expect world.play([:cut("ann", "bob"), :sync("ann", "bob"), :crash("bob")])
+    == [Event { laptop: "ann", news: :lost_message("bob") }]
+  _ = world.settle()
+  expect world.disk("bob").settings.value("theme") == "dark"
+}
+
+test "a step that can't happen is refused" {
+  var world = ann_and_bob()
+  _ = world.run(:crash("bob"))
+
+  expect world.run(:show("cat")) fails :no_laptop("cat")
+  expect world.run(:restore("ann", "monday")) fails :no_backup("monday")
+  expect world.run(:clone("ann", "bob")) fails :name_taken("bob")
+  expect world.run(:set("bob", "theme", "light")) fails :is_off("bob")
+  expect world.run(:sync("bob", "ann")) fails :is_off("bob")
+  expect world.run(:sync("ann", "ann")) fails :own_peer("ann")
+}
