@@ -1,0 +1,39 @@
+const every_step = """
+  laptop ann
+  set ann wallpaper misty hills
+  sync ann bob
+  backup ann monday
+  restore ann monday
+  clone ann twin
+  crash ann
+  restart ann
+  cut ann bob
+  mend ann bob
+  links loss 100 repeat 0 delay 4294967295
+  wait 0
+  show ann
+  """
+
+test "every step is written as it was read" {
+  expect parse(every_step).map(line => format(line.step)).join("\n") == every_step
+}
+
+test "comments, blank lines and extra spaces are skipped, but lines keep their numbers" {
+  expect parse("# a story\r\n\r\n  set\tann  color #fff \r\n")
+    == [Line { number: 3, step: :set("ann", "color", "#fff") }]
+}
+
+test "a wrong line is refused with advice" {
+  expect parse("\nreboot ann") fails BadLine { number: 2, reason: "there's no step called reboot" }
+  expect parse("set ann theme") fails BadLine { number: 1, reason: "expected set LAPTOP KEY VALUE" }
+}
+
+test "a number that's out of range is refused" {
+  line = each(
+    "links loss 101 repeat 0 delay 0",
+    "links loss 0 repeat -1 delay 0",
+    "links loss 0 repeat 0 delay soon",
+    "wait 4294967296",
+  )
+  expect parse(line) fails BadLine { number: 1, .. }
+}
