@@ -1,0 +1,33 @@
+laptop ann
+laptop bob
+set ann theme dark
+    ann saves ann#1
+clone ann twin
+cut ann twin
+set ann wallpaper misty hills
+    ann saves ann#2
+set twin wallpaper red desert
+    twin saves ann#2
+sync ann twin
+    ann sends twin a message that's lost
+sync ann bob
+    bob gets 2 changes from ann
+sync twin bob
+    twin gets 1 change from bob
+    twin finds a fork after ann#1, into ann@2.6ba285 and ann@2.b8b133
+    twin rescues ann#2 (wallpaper = misty hills) as ann@2.6ba285#2
+    twin takes the new identity ann@2.b8b133
+    bob gets 1 change from twin
+    bob finds a fork after ann#1, into ann@2.6ba285 and ann@2.b8b133
+    bob rescues ann#2 (wallpaper = red desert) as ann@2.b8b133#2
+set ann font 14
+    ann saves ann#3
+(the links are mended, and all the laptops meet)
+    ann gets 1 change from bob
+    ann finds a fork after ann#1, into ann@2.6ba285 and ann@2.b8b133
+    ann rescues ann#2 (wallpaper = red desert) as ann@2.b8b133#2
+    ann takes the new identity ann@2.6ba285
+    bob gets 1 change from ann
+    bob rescues ann#3 (font = 14) as ann@2.6ba285#3
+    twin gets 1 change from ann
+    twin rescues ann#3 (font = 14) as ann@2.6ba285#3

@@ -1,0 +1,38 @@
+// These tests run the real main on a simulated machine.
+import server/scenarios { CommandResult, run_command }
+
+const restore_script: [u8] = embed "../examples/restore.txt"
+const clone_script: [u8] = embed "../examples/clone.txt"
+const restart_script: [u8] = embed "../examples/restart.txt"
+const restore_output: [u8] = embed "../examples/restore.out"
+const clone_output: [u8] = embed "../examples/clone.out"
+const restart_output: [u8] = embed "../examples/restart.out"
+
+fn with_tool(scene: fn()) { scenarios.run(main, autostart: false, scene) }
+
+fn printed(output: [u8]) -> CommandResult { CommandResult { stdout: output.utf8_lossy() } }
+
+fn refused(message: Str) -> CommandResult {
+  CommandResult { exit_code: 2, stderr: "lapsync: {message}\n" }
+}
+
+test "each example prints what's kept beside it" with scenarios {
+  with_tool(() => {
+    expect run_command("run -", input: restore_script) == printed(restore_output)
+    expect run_command("run -", input: clone_script) == printed(clone_output)
+    expect run_command("run -", input: restart_script) == printed(restart_output)
+  })
+}
+
+test "a mistake is reported with its line, and nothing is printed" with scenarios {
+  with_tool(() => {
+    expect run_command("run -", input: "laptop ann\nsync ann")
+      == refused("line 2: expected sync LAPTOP PEER")
+    expect run_command("run -", input: "laptop ann\n\nrestore ann monday")
+      == refused("line 3: there's no backup called monday")
+    expect run_command("run -", input: "laptop ann\ncrash ann\nset ann theme dark")
+      == refused("line 3: ann has crashed, and needs a restart first")
+    expect run_command("run -", input: [0xff]) == refused("the script isn't UTF-8")
+    expect run_command("run absent") == refused("\"absent\": no such file or folder")
+  })
+}

@@ -1,0 +1,36 @@
+// Runs a script from start to end, and tells what happened.
+import ./script { BadLine, Line }
+import ./words
+import ./world { Event, Mistake, World }
+
+pub data Outcome { output: Text }
+
+pub fn run(lines: [Line], seed: u64) -> Outcome {
+  var world = World(seed), output = ""
+  for line in lines {
+    events = world.run(line.step) catch mistake {
+      fail BadLine { number: line.number, reason: explain(mistake) }
+    }
+
+    output.add(timeline_entry(script.format(line.step), events))
+  }
+
+  output.add(timeline_entry("(the links are mended, and all the laptops meet)", world.settle()))
+  Outcome { output }
+}
+
+fn timeline_entry(heading: Str, events: [Event]) -> Text {
+  var entry = "{heading}\n"
+  for event in events { entry.add("    {words.event(event)}\n") }
+  entry
+}
+
+fn explain(mistake: Mistake) -> Text {
+  match mistake {
+    :no_laptop(name) => "there's no laptop called {name}"
+    :no_backup(name) => "there's no backup called {name}"
+    :name_taken(name) => "there's already a laptop called {name}"
+    :is_off(name) => "{name} has crashed, and needs a restart first"
+    :own_peer(name) => "{name} has no link to itself"
+  }
+}

@@ -1,0 +1,54 @@
+// How identities, changes and events are written for the user.
+import ./change { Change, Identity, Point, last_number }
+import ./world { Event }
+
+// As in ann@2.9f3a10: the branch of ann's history that starts at change 2, in the session whose
+// mark starts with 9f3a10.
+pub fn identity(identity: Identity) -> Text {
+  first = identity.branch else return identity.origin
+  "{identity.origin}@{first.number}.{first.session.mark.hex(16)[..6]}"
+}
+
+pub fn numbered(label: Identity, number: Int) -> Text { "{identity(label)}#{number}" }
+
+pub fn setting(change: Change) -> Text { "{change.key} = {change.value}" }
+
+// An edit by the name that it was made under.
+pub fn edit_made(change: Change) -> Text {
+  "{numbered(change.made_as, change.tag.number)} ({setting(change)})"
+}
+
+pub fn rescue(change: Change, label: Identity) -> Text {
+  "{edit_made(change)} as {numbered(label, change.tag.number)}"
+}
+
+pub fn fork(point: Point, trunk: Identity, branches: [Identity]) -> Text {
+  place = match point {
+    :start(laptop) => "before {laptop}'s first change"
+    :after(_) => "after {numbered(trunk, last_number(point))}"
+  }
+
+  "{place}, into {branches.map(branch => identity(branch)).sorted().join(" and ")}"
+}
+
+pub fn settings(winners: Map<Text, Change>) -> List<Text> {
+  winners.keys().sorted().map(key => setting(winners[key]))
+}
+
+pub fn event(event: Event) -> Text {
+  news = match event.news {
+    :saved(change) => "saves {numbered(change.made_as, change.tag.number)}"
+    :received(from, count) => "gets {count.with_noun("change")} from {from}"
+    :found_fork(point, trunk, branches) => "finds a fork {fork(point, trunk, branches)}"
+    :renamed(label) => "takes the new identity {identity(label)}"
+    :rescued(change, label) => "rescues {rescue(change, label)}"
+    :lost_message(to) => "sends {to} a message that's lost"
+    :missed_message(from) => "is off, and misses a message from {from}"
+    :showed(label, winners) => {
+      shown = if winners.is_empty() { "no settings" } else { settings(winners).join(", ") }
+      "is {identity(label)}, with {shown}"
+    }
+  }
+
+  "{event.laptop} {news}"
+}
