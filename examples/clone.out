@@ -31,3 +31,26 @@ set ann font 14
     bob rescues ann#3 (font = 14) as ann@2.6ba285#3
     twin gets 1 change from ann
     twin rescues ann#3 (font = 14) as ann@2.6ba285#3
+
+Forks
+    after ann#1, into ann@2.6ba285 and ann@2.b8b133
+
+Rescued edits
+    ann#2 (wallpaper = misty hills) as ann@2.6ba285#2
+    ann#3 (font = 14) as ann@2.6ba285#3
+    ann#2 (wallpaper = red desert) as ann@2.b8b133#2
+
+Laptops
+    ann is ann@2.6ba285
+    bob is bob
+    twin is ann@2.b8b133
+
+Settings
+    font = 14
+    theme = dark
+    wallpaper = red desert
+
+Edits: 4 made, 4 kept, 0 wiped by a restore
+Forks: 1 found
+Rescued edits: 3
+Messages: 17 sent, 1 lost, 0 repeated

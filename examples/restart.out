@@ -17,3 +17,15 @@ set ann theme light
 sync ann bob
 (the links are mended, and all the laptops meet)
     bob gets 1 change from ann
+
+Laptops
+    ann is ann
+    bob is bob
+
+Settings
+    theme = light
+
+Edits: 2 made, 2 kept, 0 wiped by a restore
+Forks: 0 found
+Rescued edits: 0
+Messages: 12 sent, 0 lost, 5 repeated

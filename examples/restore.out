@@ -24,3 +24,24 @@ set ann font 14
     ann saves ann@2.b8b133#3
 (the links are mended, and all the laptops meet)
     bob gets 1 change from ann
+
+Forks
+    after ann#1, into ann@2.6ba285 and ann@2.b8b133
+
+Rescued edits
+    ann#2 (volume = 3) as ann@2.b8b133#2
+    ann#2 (theme = light) as ann@2.6ba285#2
+
+Laptops
+    ann is ann@2.b8b133
+    bob is bob
+
+Settings
+    font = 14
+    theme = light
+    volume = 3
+
+Edits: 4 made, 4 kept, 0 wiped by a restore
+Forks: 1 found
+Rescued edits: 2
+Messages: 11 sent, 0 lost, 0 repeated

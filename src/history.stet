@@ -26,6 +26,14 @@ pub fn History.is_fork(self, point: Point) -> Bool {
   @followers.get(point) is some(tags) and tags.size > 1
 }
 
+pub fn History.forks(self) -> List<Point> { @followers.keys().filter(point => @is_fork(point)) }
+
+pub fn History.branches_at(self, fork: Point) -> List<Identity> {
+  require @is_fork(fork)
+
+  @followers[fork].map(first => @labels[first])
+}
+
 // Follows a branch from this point to where it stops or forks.
 pub fn History.end_of_branch(self, from: Point) -> Point {
   var point = from

@@ -36,3 +36,19 @@ test "a mistake is reported with its line, and nothing is printed" with scenario
     expect run_command("run absent") == refused("\"absent\": no such file or folder")
   })
 }
+
+test "an edit that a restore wipes before anyone hears of it is reported, and is no fork"
+    with scenarios {
+  with_tool(() => {
+    steps = "laptop ann\nbackup ann new\nset ann theme dark\nrestore ann new\nset ann font 12"
+    output = run_command("run -", input: steps).stdout
+    expect output.contains("Edits wiped by a restore\n    ann#1 (theme = dark)\n\n")
+    expect output.contains("Edits: 2 made, 1 kept, 1 wiped by a restore\nForks: 0 found\n")
+  })
+}
+
+test "an empty script has nothing to report" with scenarios {
+  with_tool(() => {
+    expect run_command("run -").stdout.contains("Edits: 0 made, 0 kept")
+  })
+}

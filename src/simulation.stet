@@ -1,4 +1,5 @@
 // Runs a script from start to end, and tells what happened.
+import ./report
 import ./script { BadLine, Line }
 import ./words
 import ./world { Event, Mistake, World }
@@ -16,6 +17,7 @@ pub fn run(lines: [Line], seed: u64) -> Outcome {
   }
 
   output.add(timeline_entry("(the links are mended, and all the laptops meet)", world.settle()))
+  output.add("\n{report.details(world)}{report.totals(world)}")
   Outcome { output }
 }
 

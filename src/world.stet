@@ -1,8 +1,9 @@
 // Simulated laptops, their backups and the network between them. The same seed and steps always
 // give the same events.
 import random
-import ./change { Change, Identity, Point }
+import ./change { Change, Identity, Point, Tag }
 import ./disk { Disk }
+import ./ledger { Ledger }
 import ./network { Network, Packet }
 import ./node { Node, Receipt }
 import ./step { Step }
@@ -31,6 +32,7 @@ pub type News =
 pub type World {
   pub readonly now: Int = 0,
   pub readonly network: Network,
+  pub readonly ledger: Ledger = Ledger {},
   machines: Map<Text, Machine> = Map(),
   backups: Map<Text, Disk> = Map(),
   marks: random.Rng,
@@ -48,6 +50,15 @@ pub fn World.disk(self, laptop: Str) -> read Disk {
     :running(node) => node.disk
     :off(disk) => disk
   }
+}
+
+// The edits that no laptop holds any more.
+pub fn World.wiped_edits(self) -> List<Change> {
+  @ledger.edits.values().filter(change => not @is_held(change.tag))
+}
+
+fn World.is_held(self, tag: Tag) -> Bool {
+  @machines.any((name, _) => @disk(name).history.changes.has(tag))
 }
 
 // Takes a step, which lasts one tick unless it's a wait, and delivers the messages that fall due.
@@ -157,6 +168,7 @@ fn World.set(edit self, laptop: Str, key: Str, value: Str) {
   :running(node) = edit @machines[laptop] else fail Mistake.is_off(laptop)
   identity = node.disk.identity()
   change = node.set(key, value, @now)
+  @ledger.edits[change.tag] = change
   @tell_if_renamed(laptop, identity)
   @tell(laptop, :saved(change))
 }
@@ -199,8 +211,7 @@ fn news_of(receipt: Receipt, disk: Disk, from: Str) -> List<News> {
   var news = List<News>()
   if not receipt.added.is_empty() { news.push(:received(from, receipt.added.size)) }
   for point in receipt.forks {
-    branches = history.followers[point].map(first => history.labels[first])
-    news.push(:found_fork(point, history.identity_at(point), branches))
+    news.push(:found_fork(point, history.identity_at(point), history.branches_at(point)))
   }
 
   for tag in receipt.added {

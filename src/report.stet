@@ -1,0 +1,47 @@
+// Sums up a world whose laptops have all met.
+import ./change { Tag }
+import ./history { History }
+import ./words
+import ./world { World }
+
+pub fn details(world: World) -> Text {
+  names = world.names()
+  disk = world.disk(names.first() else return "")
+  history = disk.history
+  laptops = names.map(name => "{name} is {words.identity(world.disk(name).identity())}")
+  rescues = rescued(history).map(tag => words.rescue(history.changes[tag], history.labels[tag]))
+  forks = history.forks().map(point => {
+    words.fork(point, history.identity_at(point), history.branches_at(point))
+  })
+
+  section("Forks", forks)
+    + section("Rescued edits", rescues)
+    + section(
+      "Edits wiped by a restore",
+      world.wiped_edits().map(change => words.edit_made(change)),
+    )
+    + section("Laptops", laptops)
+    + section("Settings", words.settings(disk.settings.winners))
+}
+
+pub fn totals(world: World) -> Text {
+  history = if world.names().first() is some(name) { world.disk(name).history } else { History() }
+  traffic = world.network.traffic
+  made = world.ledger.edits.size
+  wiped = world.wiped_edits().size
+  rescues = rescued(history).size
+
+  "Edits: {made} made, {history.changes.size} kept, {wiped} wiped by a restore\n"
+    + "Forks: {history.forks().size} found\n"
+    + "Rescued edits: {rescues}\n"
+    + "Messages: {traffic.sent} sent, {traffic.lost} lost, {traffic.repeated} repeated\n"
+}
+
+fn rescued(history: History) -> List<Tag> {
+  history.changes.keys().filter(tag => history.is_rescued(tag))
+}
+
+fn section(title: Str, lines: [Text]) -> Text {
+  if lines.is_empty() { return "" }
+  "{title}\n{lines.map(line => "    {line}\n").join("")}\n"
+}
