@@ -31,7 +31,9 @@ fn run_script(file: cli.FileOrDash, options: Run) -> u8 {
 
 fn simulate_lines(lines: [Line], seed: u64) -> u8 {
   outcome = simulation.run(lines, seed) catch bad { return report_line(bad) }
-  print(outcome.output)
+  exit_code = print(outcome.output)
+  if outcome.breaches.is_empty() { return exit_code }
+  report(1, "the audit failed: {outcome.breaches.map(breach => breach.message).join("; ")}")
 }
 
 fn print(output: Str) -> u8 {

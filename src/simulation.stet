@@ -1,10 +1,11 @@
 // Runs a script from start to end, and tells what happened.
+import ./ledger { Breach }
 import ./report
 import ./script { BadLine, Line }
 import ./words
 import ./world { Event, Mistake, World }
 
-pub data Outcome { output: Text }
+pub data Outcome { output: Text, breaches: List<Breach> }
 
 pub fn run(lines: [Line], seed: u64) -> Outcome {
   var world = World(seed), output = ""
@@ -18,7 +19,7 @@ pub fn run(lines: [Line], seed: u64) -> Outcome {
 
   output.add(timeline_entry("(the links are mended, and all the laptops meet)", world.settle()))
   output.add("\n{report.details(world)}{report.totals(world)}")
-  Outcome { output }
+  Outcome { output, breaches: world.audit() }
 }
 
 fn timeline_entry(heading: Str, events: [Event]) -> Text {

@@ -3,7 +3,7 @@
 import random
 import ./change { Change, Identity, Point, Tag }
 import ./disk { Disk }
-import ./ledger { Ledger }
+import ./ledger { Breach, Ledger }
 import ./network { Network, Packet }
 import ./node { Node, Receipt }
 import ./step { Step }
@@ -52,6 +52,9 @@ pub fn World.disk(self, laptop: Str) -> read Disk {
   }
 }
 
+// The rules that were broken, once the world has settled.
+pub fn World.audit(self) -> List<Breach> { @ledger.breaches(@names().map(name => @disk(name))) }
+
 // The edits that no laptop holds any more.
 pub fn World.wiped_edits(self) -> List<Change> {
   @ledger.edits.values().filter(change => not @is_held(change.tag))
@@ -99,7 +102,10 @@ fn World.apply(edit self, step: Step) {
     }
     :backup(laptop, backup) => @backups[backup] = @copy_disk(laptop)
     :restore(laptop, backup) => @restore(laptop, backup)
-    :clone(laptop, name) => @add_laptop(name, @copy_disk(laptop))
+    :clone(laptop, name) => {
+      @add_laptop(name, @copy_disk(laptop))
+      @ledger.copied.add(@disk(name).identity().origin)
+    }
     :crash(laptop) => {
       @check_laptop(laptop)
       @machines[laptop] = :off(@remove_disk(laptop))
@@ -160,7 +166,10 @@ fn World.boot(edit self, laptop: Str, take disk: Disk) {
 fn World.restore(edit self, laptop: Str, backup: Str) {
   @check_laptop(laptop)
   saved = @backups.get(backup) else fail Mistake.no_backup(backup)
+  @ledger.copied.add(saved.identity().origin)
+  erased = @disk(laptop).history.changes.keys().filter(tag => not saved.history.changes.has(tag))
   @boot(laptop, saved)
+  @ledger.wiped.extend(erased.filter(tag => not @is_held(tag)))
 }
 
 fn World.set(edit self, laptop: Str, key: Str, value: Str) {
