@@ -52,3 +52,29 @@ test "an empty script has nothing to report" with scenarios {
     expect run_command("run -").stdout.contains("Edits: 0 made, 0 kept")
   })
 }
+
+test "a made-up run passes its audit, and its script plays the same way" (seed: u64)
+    with scenarios {
+  with_tool(() => {
+    played = run_command("random --seed {seed}")
+    expect played.exit_code == 0
+    expect run_command("run - --seed {seed}", input: run_command("script --seed {seed}").stdout)
+      == played
+  })
+}
+
+test "crashes and faulty links alone never make a fork" (seed: u64) with scenarios {
+  with_tool(() => {
+    faults = "--restores 0 --clones 0 --crashes 30 --repeat 60 --delay 20"
+    expect run_command("random --brief --seed {seed} {faults}").stdout.starts_with(
+      "Edits: 30 made, 30 kept, 0 wiped by a restore\nForks: 0 found\nRescued edits: 0\n"
+    )
+  })
+}
+
+test "an option that's out of range is refused" with scenarios {
+  with_tool(() => {
+    option = each("--laptops 1", "--loss 101", "--edits -1")
+    expect run_command("random {option}").exit_code == 2
+  })
+}

@@ -7,18 +7,23 @@ import ./world { Event, Mistake, World }
 
 pub data Outcome { output: Text, breaches: List<Breach> }
 
-pub fn run(lines: [Line], seed: u64) -> Outcome {
+pub fn run(lines: [Line], seed: u64, is_brief: Bool) -> Outcome {
   var world = World(seed), output = ""
   for line in lines {
     events = world.run(line.step) catch mistake {
       fail BadLine { number: line.number, reason: explain(mistake) }
     }
 
-    output.add(timeline_entry(script.format(line.step), events))
+    if not is_brief { output.add(timeline_entry(script.format(line.step), events)) }
   }
 
-  output.add(timeline_entry("(the links are mended, and all the laptops meet)", world.settle()))
-  output.add("\n{report.details(world)}{report.totals(world)}")
+  last_events = world.settle()
+  if not is_brief {
+    output.add(timeline_entry("(the links are mended, and all the laptops meet)", last_events))
+    output.add("\n{report.details(world)}")
+  }
+
+  output.add(report.totals(world))
   Outcome { output, breaches: world.audit() }
 }
 

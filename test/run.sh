@@ -1,0 +1,31 @@
+#!/bin/sh
+# Runs the built program, $PROGRAM, on long stories. It exits with 1 if its audit fails.
+set -eu
+
+expect_line() {
+  grep -qE -- "$1" out || { echo "expected '$1', but got: $(tail -n 4 out)"; exit 1; }
+}
+
+big="--laptops 8 --edits 10000 --syncs 10000 --crashes 300 --cuts 50 --loss 30 --repeat 30 --delay 40"
+
+"$PROGRAM" script $big --restores 100 --clones 8 > story
+"$PROGRAM" run story > out
+expect_line '^Edits: 10000 made'
+expect_line '^Forks: [1-9]'
+expect_line '^Rescued edits: [1-9]'
+
+"$PROGRAM" random --brief $big --restores 0 --clones 0 > out
+expect_line '^Edits: 10000 made, 10000 kept, 0 wiped'
+expect_line '^Forks: 0 found'
+
+# The worst links that the options allow.
+"$PROGRAM" random --brief --loss 100 > out
+expect_line '^Edits: 30 made'
+"$PROGRAM" random --brief --loss 0 --repeat 100 --delay 4294967295 > out
+expect_line '^Edits: 30 made'
+
+seed=0
+while [ "$seed" -lt 300 ]; do
+  "$PROGRAM" random --brief --seed "$seed" --restores 10 --clones 3 --delay 10 > out
+  seed=$((seed + 1))
+done
