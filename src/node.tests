@@ -1,3 +1,4 @@
+import random
 import ./change { Identity }
 
 // Holds a whole meeting, and returns the forks that either side found.
@@ -62,4 +63,77 @@ test "an answer that was meant for the disk before a restore leaves no gap" {
   expect ann.receive(late_answer) == Receipt {}
   expect meet(edit ann, edit bob).is_empty()
   expect ann.disk.history.changes == bob.disk.history.changes
+}
+
+// The rest of this file sets nodes against a hostile world: clocks jump both ways, and any message
+// that was ever sent can reach any node at any time. The answers are worked out the slow way, from
+// just the list of changes.
+
+fn rivals(changes: [Change], point: Point) -> Int { changes.count(each => each.follows == point) }
+
+// Walks back to the nearest fork, or else to the start.
+fn plain_label(changes: [Change], change: Change) -> Identity {
+  if rivals(changes, change.follows) > 1 {
+    return Identity { origin: change.made_as.origin, branch: change.tag }
+  }
+
+  match change.follows {
+    :start(laptop) => Identity { origin: laptop }
+    :after(tag) => {
+      plain_label(changes, changes.first_where(each => each.tag == tag) else panic("no gaps"))
+    }
+  }
+}
+
+fn Node.changes(self) -> List<Change> { @disk.history.changes.values() }
+
+// Returns the reply, after checking what the message did.
+fn Node.checked_receive(edit self, message: Message, made: [Change]) -> Message? {
+  before = @changes()
+  receipt = @receive(message)
+  after = @changes()
+  added = after.filter(change => not before.has(change))
+
+  expect before.all(change => after.has(change)) and after.all(change => made.has(change))
+  expect receipt.added == added.map(change => change.tag)
+  expect Set.of(receipt.forks)
+    == Set.of(added.map(change => copy change.follows).filter(point => rivals(after, point) > 1))
+  receipt.reply
+}
+
+test "nodes keep the rules in a hostile world" (seed: u64, are_disks_copied: Bool) {
+  var rng = random.new(seed), made = List<Change>(), sent = List<Message>()
+  var nodes = ["ann", "bob", "cat"].map(name => Node.boot(Disk(name), rng.next()))
+  var backups = nodes.map(node => copy node.disk)
+
+  for _ in 0..120 {
+    edit node = nodes[rng.below(3)]
+    match rng.below(12) {
+      0..=2 => {
+        key = "key{rng.below(2)}"
+        made.push(node.set(key, "{made.size}", rng.below(5)))
+        expect node.disk.settings.value(key) == "{made.size - 1}"
+      }
+      3 => sent.push(node.hello())
+      4 => backups.push(node.disk)
+      5 => node = Node.boot(node.disk, rng.next())
+      6 if are_disks_copied => node = Node.boot(backups[rng.below(backups.size)], rng.next())
+      else => if rng.choice(sent) is some(message) {
+        if node.checked_receive(message, made) is some(reply) { sent.push(reply) }
+      }
+    }
+  }
+
+  survivors = Set.of(nodes.flat_map(node => node.changes()))
+  for peer in [1, 2, 1] { _ = nodes.edit_two(0, peer, (a, b) => meet(edit a, edit b)) }
+
+  for node in nodes {
+    changes = node.changes()
+    expect Set.of(changes) == survivors
+    expect node.disk.settings == nodes[0].disk.settings
+    expect changes.all(each => node.disk.history.labels[each.tag] == plain_label(changes, each))
+    if not are_disks_copied {
+      expect changes.size == made.size and node.disk.history.forks().is_empty()
+    }
+  }
 }

@@ -1,4 +1,4 @@
-import ./network { Faults }
+import ./network { Faults, Percent }
 
 fn World.play(edit self, steps: [Step]) -> List<Event> { steps.flat_map(step => @run(step)) }
 
@@ -60,4 +60,61 @@ test "a step that can't happen is refused" {
   expect world.run(:set("bob", "theme", "light")) fails :is_off("bob")
   expect world.run(:sync("bob", "ann")) fails :is_off("bob")
   expect world.run(:sync("ann", "ann")) fails :own_peer("ann")
+}
+
+// The model knows nothing of numbers or sessions. A laptop is the set of edits that it has heard
+// of, and the value of each edit is its position in time.
+type Pc = ann | bob | cat
+type Knob = font | volume
+type Action = set(Pc, Knob) | sync(Pc, Pc) | backup(Pc) | restore(Pc, from: Pc) | restart(Pc)
+
+test "over links that only repeat, each laptop shows the latest edits that it has heard of" (
+  actions: List<Action>,
+  repeat: Percent,
+) {
+  var world = World(1), knobs = List<Knob>()
+  var heard = List.filled(3, Set<Int>()), backups = List.filled(3, Set<Int>())
+  _ = world.run(:links(Faults { repeat }))
+  for pc in Pc.all {
+    _ = world.play([:laptop(pc.name), :backup(pc.name, pc.name)])
+  }
+
+  for action in actions {
+    match action {
+      :set(pc, knob) => {
+        _ = world.run(:set(pc.name, knob.name, "{knobs.size}"))
+        heard[Int(pc)].add(knobs.size)
+        knobs.push(knob)
+      }
+      :sync(pc, peer) => if pc != peer {
+        _ = world.run(:sync(pc.name, peer.name))
+        both = heard[Int(pc)].union(heard[Int(peer)])
+        heard[Int(pc)] = both
+        heard[Int(peer)] = both
+      }
+      :backup(pc) => {
+        _ = world.run(:backup(pc.name, pc.name))
+        backups[Int(pc)] = heard[Int(pc)]
+      }
+      :restore(pc, from) => {
+        _ = world.run(:restore(pc.name, from.name))
+        heard[Int(pc)] = backups[Int(from)]
+      }
+      :restart(pc) => expect world.play([:crash(pc.name), :restart(pc.name)]).is_empty()
+    }
+
+    for pc in Pc.all {
+      disk = world.disk(pc.name)
+      edits = heard[Int(pc)].keys()
+      expect disk.history.changes.map((_, change) => copy change.value).sorted()
+        == edits.map(time => "{time}").sorted()
+      for knob in Knob.all {
+        latest = edits.filter(time => knobs[time] == knob).max()
+        expect disk.settings.value(knob.name) == latest.map(time => "{time}")
+      }
+    }
+  }
+
+  _ = world.settle()
+  expect world.audit().is_empty()
 }
