@@ -11,6 +11,30 @@ pub type History {
   pub readonly labels: Map<Tag, Identity> = Map(),
   pub readonly sessions: Sessions = Sessions {},
 }
+  claim has_no_gaps(@changes)
+  claim lists_followers(@followers, @changes)
+
+spec fn leads_to(changes: Map<Tag, Change>, point: Point) -> Bool {
+  if point is :after(tag) { changes.has(tag) } else { true }
+}
+
+spec fn has_no_gaps(changes: Map<Tag, Change>) -> Bool {
+  every tag, change in changes { change.tag == tag and leads_to(changes, change.follows) }
+}
+
+// Each change is listed once, under the point that it follows, and nothing else is.
+spec fn lists_followers(followers: Map<Point, List<Tag>>, changes: Map<Tag, Change>) -> Bool {
+  (every tag, change in changes {
+    followers.has(change.follows) and followers[change.follows].has(tag)
+  })
+    and every point, tags in followers {
+      tags.size > 0
+        and (every tag in tags { changes.has(tag) and changes[tag].follows == point })
+        and every i in 1..tags.size { tags[i] != tags[0] }
+    }
+}
+
+pub spec fn History.holds(self, change: Change) -> Bool { @changes.get(change.tag) == change }
 
 pub fn History.new() -> History { History {} }
 
@@ -23,6 +47,13 @@ pub fn History.reaches(self, point: Point) -> Bool {
 }
 
 pub fn History.is_fork(self, point: Point) -> Bool {
+  // A fork is exactly a point that two different changes directly follow.
+  claim result == any a, first in @changes {
+    any b, second in @changes {
+      a != b and first.follows == point and second.follows == point
+    }
+  }
+
   @followers.get(point) is some(tags) and tags.size > 1
 }
 
@@ -77,6 +108,12 @@ pub fn History.missing_from(self, theirs: Sessions) -> List<Change> {
 // Returns whether the change was added. A repeat isn't, and nor is one that has come before the
 // change that it follows, which the next meeting will bring again.
 pub fn History.add(edit self, change: Change) -> Bool {
+  claim result == (not (old @changes).has(change.tag) and (old self).reaches(change.follows))
+  claim if result { @holds(change) } else { identical(self, old self) }
+  claim every tag: Tag {
+    tag == change.tag or @changes.get(tag) == (old @changes).get(tag)
+  }
+
   if @changes.has(change.tag) or not @reaches(change.follows) { return false }
 
   label = @label_for(change.tag, change.follows)
