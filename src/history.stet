@@ -3,6 +3,8 @@
 import ./change { Change, Identity, Point, Tag }
 import ./sessions { Sessions }
 
+part proofs/labels
+
 pub type History {
   pub readonly changes: Map<Tag, Change> = Map(),
   // The changes that directly follow each point. More than one is a fork.
@@ -13,6 +15,7 @@ pub type History {
 }
   claim has_no_gaps(@changes)
   claim lists_followers(@followers, @changes)
+  claim every _, change in @changes { is_labeled(change, @labels, @followers) }
 
 spec fn leads_to(changes: Map<Tag, Change>, point: Point) -> Bool {
   if point is :after(tag) { changes.has(tag) } else { true }
@@ -32,6 +35,29 @@ spec fn lists_followers(followers: Map<Point, List<Tag>>, changes: Map<Tag, Chan
         and (every tag in tags { changes.has(tag) and changes[tag].follows == point })
         and every i in 1..tags.size { tags[i] != tags[0] }
     }
+}
+
+// A change that starts a branch names it, and any other is labeled like the change before it.
+spec fn due_label(
+  change: Change,
+  labels: Map<Tag, Identity>,
+  followers: Map<Point, List<Tag>>,
+) -> Identity? {
+  trunk = match change.follows {
+    :start(laptop) => Identity { origin: laptop }
+    :after(tag) => try labels.get(tag)
+  }
+
+  starts_branch = followers.get(change.follows) is some(tags) and tags.size > 1
+  if starts_branch { Identity { origin: trunk.origin, branch: change.tag } } else { trunk }
+}
+
+spec fn is_labeled(
+  change: Change,
+  labels: Map<Tag, Identity>,
+  followers: Map<Point, List<Tag>>,
+) -> Bool {
+  labels.has(change.tag) and due_label(change, labels, followers) == labels[change.tag]
 }
 
 pub spec fn History.holds(self, change: Change) -> Bool { @changes.get(change.tag) == change }
@@ -124,7 +150,21 @@ pub fn History.add(edit self, change: Change) -> Bool {
   @sessions.last_numbers[change.tag.session] = change.tag.number
 
   if rival is some(first) {
-    relabel(edit @labels, @followers, first, Identity { origin: label.origin, branch: first })
+    // Relabel the other branch up to its end, or to a later fork, whose branches keep their own.
+    identity = Identity { origin: label.origin, branch: first }
+    var tag = first
+    loop {
+      invariant @changes.has(tag)
+      invariant every other, each in @changes {
+        other == tag or is_labeled(each, @labels, @followers)
+      }
+
+      invariant @labels.has(tag) and @labels[tag].origin == identity.origin
+      invariant due_label(@changes[tag], @labels, @followers) == identity
+
+      @labels[tag] = identity
+      tag = only_follower(@followers, :after(tag)) else break
+    }
   }
 
   true
@@ -133,18 +173,4 @@ pub fn History.add(edit self, change: Change) -> Bool {
 fn only_follower(followers: Map<Point, List<Tag>>, point: Point) -> Tag? {
   tags = try followers.get(point)
   if tags.size == 1 { tags[0] } else { none }
-}
-
-// Relabels a branch, up to its end or to a later fork, whose branches keep their own identities.
-fn relabel(
-  edit labels: Map<Tag, Identity>,
-  followers: Map<Point, List<Tag>>,
-  first: Tag,
-  identity: Identity,
-) {
-  var tag = first
-  loop {
-    labels[tag] = identity
-    tag = only_follower(followers, :after(tag)) else return
-  }
 }
