@@ -16,6 +16,7 @@ pub type History {
   claim has_no_gaps(@changes)
   claim lists_followers(@followers, @changes)
   claim every _, change in @changes { is_labeled(change, @labels, @followers) }
+  claim every tag: Tag { @sessions.covers(tag) == @changes.has(tag) }
 
 spec fn leads_to(changes: Map<Tag, Change>, point: Point) -> Bool {
   if point is :after(tag) { changes.has(tag) } else { true }
@@ -58,6 +59,12 @@ spec fn is_labeled(
   followers: Map<Point, List<Tag>>,
 ) -> Bool {
   labels.has(change.tag) and due_label(change, labels, followers) == labels[change.tag]
+}
+
+pub spec fn is_in_order(changes: [Change]) -> Bool {
+  every j in 0..changes.size {
+    every i in 0..j { changes[i].tag.number <= changes[j].tag.number }
+  }
 }
 
 pub spec fn History.holds(self, change: Change) -> Bool { @changes.get(change.tag) == change }
@@ -128,6 +135,10 @@ fn first_number(identity: Identity) -> Int { identity.branch?.number else 0 }
 
 // The changes that a laptop with these sessions lacks, each after the one that it follows.
 pub fn History.missing_from(self, theirs: Sessions) -> List<Change> {
+  claim every change in result { @holds(change) and not theirs.covers(change.tag) }
+  claim every tag, change in @changes { theirs.covers(tag) or result.has(change) }
+  claim is_in_order(result)
+
   @sessions.beyond(theirs).sorted_by(tag => tag.number).map(tag => @changes[tag])
 }
 
