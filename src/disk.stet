@@ -1,13 +1,19 @@
 // All that a laptop saves, and so all that a backup or a clone copies.
 import ./change { Change, Identity, Mark, Point, Session, Tag, last_number }
 import ./history { History }
-import ./settings { Settings }
+import ./settings { Settings, outranks }
 
 pub type Disk {
   pub readonly history: History = History(),
   pub readonly settings: Settings = Settings(),
   head: Point,  // Just after the last edit that was made on this disk.
 }
+  claim @history.reaches(@head)
+  // Each setting shows the change to it that ranks highest in the history.
+  claim every key, winner in @settings.winners { winner.key == key and @history.holds(winner) }
+  claim every _, change in @history.changes {
+    @settings.winners.get(change.key) is some(winner) and not outranks(change, winner)
+  }
 
 // Each laptop that's set up from scratch needs a name of its own.
 pub fn Disk.new(name: Str) -> Disk { Disk { head: :start(name) } }
@@ -17,6 +23,17 @@ pub fn Disk.identity(self) -> Identity { @history.identity_at(@head) }
 
 // Makes an edit during the boot that drew this mark.
 pub fn Disk.set(edit self, key: Str, value: Str, mark: Mark, now: Int) -> Change {
+  claim result.key == key and result.value == value and result.stamp >= now
+  claim @settings.value(key) == value
+  claim not (old @history).changes.has(result.tag) and @history.holds(result)
+  claim every tag: Tag {
+    tag == result.tag or @history.changes.get(tag) == (old @history).changes.get(tag)
+  }
+
+  // A laptop never forks a history that it knows of.
+  claim every point: Point { @history.is_fork(point) == (old @history).is_fork(point) }
+  claim @identity() == result.made_as
+
   // Another copy of this disk may have gone on from the head. Skip the numbers known to be used.
   follows = @history.end_of_branch(@head)
   tag = next_tag(follows, mark)
@@ -49,4 +66,18 @@ pub fn Disk.keep(edit self, change: Change) -> Bool {
   is_added = @history.add(change)
   if is_added { @settings.apply(change) }
   is_added
+}
+
+// A setting never shows an older edit than one that the laptop holds for it.
+pub proof fn old_edits_stay_old(disk: Disk, change: Change) {
+  require disk.history.holds(change)
+
+  claim disk.settings.winners[change.key].stamp >= change.stamp
+}
+
+// Laptops that hold the same changes show the same settings, whatever order they came in.
+pub proof fn settings_agree(ours: Disk, theirs: Disk, key: Text) {
+  require ours.history.changes == theirs.history.changes
+
+  claim ours.settings.value(key) == theirs.settings.value(key)
 }

@@ -100,6 +100,9 @@ pub fn History.branches_at(self, fork: Point) -> List<Identity> {
 
 // Follows a branch from this point to where it stops or forks.
 pub fn History.end_of_branch(self, from: Point) -> Point {
+  claim if @reaches(from) { @reaches(result) }
+  claim not @followers.has(result) or @is_fork(result)
+
   var point = from
   while only_follower(@followers, point) is some(next) { point = :after(next) }
   point
