@@ -2,11 +2,19 @@
 // own. Whoever hosts a node saves its disk after each call, and then sends the message.
 import ./change { Change, Mark, Point, Tag }
 import ./disk { Disk }
+import ./history { History }
 import ./sessions { Sessions }
 
 // A meeting is these three messages in turn. Neither side remembers that it's in one, so any of
 // them may be lost, repeated or late, or arrive after a crash or a restore.
 pub type Message = hello(Sessions) | answer(Sessions, List<Change>) | delivery(List<Change>)
+
+spec fn carried(message: Message) -> [Change] {
+  match message {
+    :hello(_) => []
+    :answer(_, changes) | :delivery(changes) => changes
+  }
+}
 
 // What came of receiving a message.
 pub data Receipt {
@@ -18,7 +26,11 @@ pub data Receipt {
 pub type Node { pub readonly disk: Disk, mark: Mark }
 
 // A node can't tell a restart from a restore or a clone, so all three boot the same way.
-pub fn Node.boot(take disk: Disk, fresh_mark: Mark) -> Node { Node { disk, mark: fresh_mark } }
+pub fn Node.boot(take disk: Disk, fresh_mark: Mark) -> Node {
+  claim identical(result.disk, old disk)  // So booting from a backup makes no edit.
+
+  Node { disk, mark: fresh_mark }
+}
 
 // A crash or a shutdown leaves just the disk.
 pub fn Node.stop(take self) -> Disk { take @disk }
@@ -31,6 +43,19 @@ pub fn Node.set(edit self, key: Str, value: Str, now: Int) -> Change {
 pub fn Node.hello(self) -> Message { :hello(@disk.history.sessions) }
 
 pub fn Node.receive(edit self, message: Message) -> Receipt {
+  claim is_merge(old @disk.history, @disk.history, carried(message))
+  claim are_new_forks(result.forks, old @disk.history, @disk.history)
+
+  // A repeat changes nothing, and reports nothing.
+  claim if every change in carried(message) { (old @disk.history).holds(change) } {
+    identical(self, old self) and result.added.is_empty() and result.forks.is_empty()
+  }
+
+  // A node passes changes on just as they were made.
+  claim if result.reply is some(reply) {
+    every change in carried(reply) { @disk.history.holds(change) }
+  }
+
   match message {
     :hello(theirs) => Receipt {
       reply: :answer(@disk.history.sessions, @disk.history.missing_from(theirs)),
@@ -46,12 +71,46 @@ pub fn Node.receive(edit self, message: Message) -> Receipt {
 }
 
 fn Node.merge(edit self, changes: [Change]) -> Receipt {
+  claim is_merge(old @disk.history, @disk.history, changes)
+  claim are_new_forks(result.forks, old @disk.history, @disk.history)
+  claim if every change in changes { (old @disk.history).holds(change) } {
+    identical(self, old self) and result.added.is_empty() and result.forks.is_empty()
+  }
+
+  claim result.reply is none
+
   var receipt = Receipt {}
   for change in changes {
+    invariant is_merge(old @disk.history, @disk.history, changes)
+    invariant are_new_forks(receipt.forks, old @disk.history, @disk.history)
+    invariant if every each in changes { (old @disk.history).holds(each) } {
+      identical(self, old self) and receipt.added.is_empty() and receipt.forks.is_empty()
+    }
+
+    invariant receipt.reply is none
+
     if not @disk.keep(change) { continue }
     receipt.added.push(change.tag)
     if @disk.history.is_fork(change.follows) { receipt.forks.push_unique(change.follows) }
   }
 
   receipt
+}
+
+// Nothing is dropped or altered, and nothing is added but what arrived.
+spec fn is_merge(before: History, after: History, arrived: [Change]) -> Bool {
+  (every _, change in before.changes { after.holds(change) })
+    and every _, change in after.changes { before.holds(change) or arrived.has(change) }
+}
+
+// These are exactly the forks that have gained a branch.
+spec fn are_new_forks(forks: [Point], before: History, after: History) -> Bool {
+  (every point in forks {
+    after.is_fork(point) and any tag, change in after.changes {
+      change.follows == point and not before.changes.has(tag)
+    }
+  })
+    and every tag, change in after.changes {
+      before.changes.has(tag) or not after.is_fork(change.follows) or forks.has(change.follows)
+    }
 }
