@@ -2,8 +2,10 @@
 // own. Whoever hosts a node saves its disk after each call, and then sends the message.
 import ./change { Change, Mark, Point, Tag }
 import ./disk { Disk }
-import ./history { History }
+import ./history { History, is_in_order }
 import ./sessions { Sessions }
+
+part proofs/meeting
 
 // A meeting is these three messages in turn. Neither side remembers that it's in one, so any of
 // them may be lost, repeated or late, or arrive after a crash or a restore.
@@ -33,9 +35,19 @@ pub fn Node.boot(take disk: Disk, fresh_mark: Mark) -> Node {
 }
 
 // A crash or a shutdown leaves just the disk.
-pub fn Node.stop(take self) -> Disk { take @disk }
+pub fn Node.stop(take self) -> Disk {
+  claim identical(result, old @disk)
+
+  take @disk
+}
 
 pub fn Node.set(edit self, key: Str, value: Str, now: Int) -> Change {
+  claim @disk.settings.value(key) == value and @disk.history.holds(result)
+  claim is_merge(old @disk.history, @disk.history, [result])
+  claim every point: Point {
+    @disk.history.is_fork(point) == (old @disk.history).is_fork(point)
+  }
+
   @disk.set(key, value, @mark, now)
 }
 
@@ -46,6 +58,10 @@ pub fn Node.receive(edit self, message: Message) -> Receipt {
   claim is_merge(old @disk.history, @disk.history, carried(message))
   claim are_new_forks(result.forks, old @disk.history, @disk.history)
 
+  claim if can_follow(carried(message), old @disk.history) {
+    every change in carried(message) { @disk.history.changes.has(change.tag) }
+  }
+
   // A repeat changes nothing, and reports nothing.
   claim if every change in carried(message) { (old @disk.history).holds(change) } {
     identical(self, old self) and result.added.is_empty() and result.forks.is_empty()
@@ -54,6 +70,16 @@ pub fn Node.receive(edit self, message: Message) -> Receipt {
   // A node passes changes on just as they were made.
   claim if result.reply is some(reply) {
     every change in carried(reply) { @disk.history.holds(change) }
+  }
+
+  // It sends all that the peer lacks.
+  claim match message {
+    :hello(theirs) => result.reply is some(:answer(ours, changes))
+      and ours == @disk.history.sessions
+      and catches_up(changes, theirs, @disk.history)
+    :answer(theirs, _) =>
+      catches_up(carried(result.reply else :delivery([])), theirs, @disk.history)
+    :delivery(_) => result.reply is none
   }
 
   match message {
@@ -77,14 +103,22 @@ fn Node.merge(edit self, changes: [Change]) -> Receipt {
     identical(self, old self) and result.added.is_empty() and result.forks.is_empty()
   }
 
+  claim if can_follow(changes, old @disk.history) {
+    every change in changes { @disk.history.changes.has(change.tag) }
+  }
+
   claim result.reply is none
 
   var receipt = Receipt {}
-  for change in changes {
+  for at, change in changes {
     invariant is_merge(old @disk.history, @disk.history, changes)
     invariant are_new_forks(receipt.forks, old @disk.history, @disk.history)
     invariant if every each in changes { (old @disk.history).holds(each) } {
       identical(self, old self) and receipt.added.is_empty() and receipt.forks.is_empty()
+    }
+
+    invariant if can_follow(changes, old @disk.history) {
+      every i in 0..at { @disk.history.changes.has(changes[i].tag) }
     }
 
     invariant receipt.reply is none
@@ -113,4 +147,18 @@ spec fn are_new_forks(forks: [Point], before: History, after: History) -> Bool {
     and every tag, change in after.changes {
       before.changes.has(tag) or not after.is_fork(change.follows) or forks.has(change.follows)
     }
+}
+
+// Each change follows one that's in the history, or that comes before it.
+spec fn can_follow(changes: [Change], history: History) -> Bool {
+  is_in_order(changes) and every change in changes {
+    history.reaches(change.follows)
+      or any before in changes { change.follows == :after(before.tag) }
+  }
+}
+
+// The changes include all of the history that these sessions lack.
+spec fn catches_up(changes: [Change], theirs: Sessions, history: History) -> Bool {
+  is_in_order(changes)
+    and every tag, change in history.changes { theirs.covers(tag) or changes.has(change) }
 }

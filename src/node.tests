@@ -1,14 +1,6 @@
 import random
 import ./change { Identity }
 
-// Holds a whole meeting, and returns the forks that either side found.
-fn meet(edit caller: Node, edit peer: Node) -> List<Point> {
-  answer = peer.receive(caller.hello()).reply else panic("a hello is always answered")
-  receipt = caller.receive(answer)
-  delivery = receipt.reply else return receipt.forks
-  receipt.forks + peer.receive(delivery).forks
-}
-
 test "both sides of a meeting find a restore's fork, and keep both edits" (is_ann_calling: Bool) {
   var ann = Node.boot(Disk("ann"), 1), bob = Node.boot(Disk("bob"), 2)
   last_shared = ann.set("theme", "dark", 1)

@@ -1,0 +1,25 @@
+// What a whole meeting achieves, between any two nodes.
+part of node
+
+// Fresh session marks see to this.
+spec fn are_tags_unique(ours: History, theirs: History) -> Bool {
+  every tag, change in ours.changes { not theirs.changes.has(tag) or theirs.holds(change) }
+}
+
+// Holds a meeting in which no message is lost, and returns the forks that either side found.
+pub fn meet(edit caller: Node, edit peer: Node) -> List<Point> {
+  // Both keep every change that either had, whatever its number, and gain no other.
+  claim if are_tags_unique(old caller.disk.history, old peer.disk.history) {
+    every change: Change {
+      was_held = (old caller.disk.history).holds(change) or (old peer.disk.history).holds(change)
+      caller.disk.history.holds(change) == was_held and peer.disk.history.holds(change) == was_held
+    }
+  }
+
+  answer = peer.receive(caller.hello()).reply else panic("a hello is always answered")
+  prove can_follow(carried(answer), caller.disk.history)
+  receipt = caller.receive(answer)
+  delivery = receipt.reply else return receipt.forks
+  prove can_follow(carried(delivery), peer.disk.history)
+  receipt.forks + peer.receive(delivery).forks
+}
