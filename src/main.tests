@@ -32,6 +32,12 @@ test "a mistake is reported with its line, and nothing is printed" with scenario
       == refused("line 3: there's no backup called monday")
     expect run_command("run -", input: "laptop ann\ncrash ann\nset ann theme dark")
       == refused("line 3: ann has crashed, and needs a restart first")
+    expect run_command("run -", input: "crash ann")
+      == refused("line 1: there's no laptop called ann")
+    expect run_command("run -", input: "laptop ann\nlaptop ann")
+      == refused("line 2: there's already a laptop called ann")
+    expect run_command("run -", input: "laptop ann\ncut ann ann")
+      == refused("line 2: ann has no link to itself")
     expect run_command("run -", input: [0xff]) == refused("the script isn't UTF-8")
     expect run_command("run absent") == refused("\"absent\": no such file or folder")
   })
@@ -76,5 +82,21 @@ test "an option that's out of range is refused" with scenarios {
   with_tool(() => {
     option = each("--laptops 1", "--loss 101", "--edits -1")
     expect run_command("random {option}").exit_code == 2
+  })
+}
+
+test "a second restore from one backup adds a third branch to the same fork" with scenarios {
+  with_tool(() => {
+    var steps = "laptop ann\nlaptop bob\nbackup ann new\n"
+    for size in 1..=3 {
+      steps.add("restore ann new\nset ann font {size}\nsync ann bob\n")
+    }
+
+    output = run_command("run -", input: steps).stdout
+    reports = output.lines().filter(line => line.contains("bob finds a fork before ann's first"))
+
+    expect reports.map(line => line.count("ann@1.")) == [2, 3]
+    expect output.contains("font = 3\n\nEdits: 3 made, 3 kept, 0 wiped by a restore\n")
+    expect output.contains("Forks: 1 found\nRescued edits: 3\n")
   })
 }
