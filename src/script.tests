@@ -37,3 +37,10 @@ test "a number that's out of range is refused" {
   )
   expect parse(line) fails BadLine { number: 1, .. }
 }
+
+test "a control character is refused" {
+  expect parse("laptop {Char(27)}[2J") fails BadLine {
+    number: 1,
+    reason: "it has a control character",
+  }
+}
