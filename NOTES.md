@@ -20,3 +20,20 @@
 5. Once all my laptops have met, they show the same settings and the same identities, in whatever
    order they heard the news.
 6. My edit takes effect on my laptop at once, and is never lost unless a restore wipes every copy.
+
+## Other rules that a user would notice
+- An edit counts as rescued if it was made past a fork that its laptop didn't yet know of. That
+  covers both branches, since a peer that went by numbers could have ignored either.
+- Reusing a number is no fork if the first change to bear it was wiped before anyone heard of it.
+- A restored or cloned laptop that catches up before it edits keeps its identity, and goes on from
+  the last number. Two copies can share an identity until they really use the same number.
+- A laptop that learns of a fork, and is on none of its branches, starts another with its next edit.
+- A fork that gains a branch is reported again, and counted once.
+- A late message is ignored as far as its changes follow ones that a restore has since removed. The
+  next meeting brings them again.
+- A cut stops messages as they're sent, and not those already on their way. A message that finds its
+  laptop off isn't counted among the lost.
+- A crash falls between a node's calls, and an edit is on disk before anything is sent.
+- A script with a mistake prints just the mistake and its line. Editing or starting a meeting on a
+  laptop that's off is a mistake, and so is a control character.
+- Runs of spaces in a value become one space.

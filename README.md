@@ -1,3 +1,91 @@
 # lapsync
 
-Settings sync that survives a laptop being restored from a backup, or cloned. See SPEC.md.
+A laptop that's restored from a backup, or cloned, uses its old change numbers again, so peers that
+go by numbers ignore its new settings. These are the rules of a settings sync that notices, gives
+the laptop a new identity and rescues its edits, with a simulator to try them in.
+
+    stet build -o tmp/lapsync
+    tmp/lapsync run examples/restore.txt
+    tmp/lapsync random --seed 7
+    tmp/lapsync random --brief --restores 0 --clones 0 --crashes 20 --repeat 50
+    tmp/lapsync script --seed 7 | tmp/lapsync run - --seed 7
+
+`run` plays a script, `random` plays a made-up one (`random --help` lists the mix), and `script`
+prints that one for you to edit. The same seed gives the same run. The first example tells this:
+
+    restore ann monday
+    set ann volume 3
+        ann saves ann#2
+    show ann
+        ann is ann, with theme = dark, volume = 3
+    sync ann bob
+        ann gets 1 change from bob
+        ann finds a fork after ann#1, into ann@2.6ba285 and ann@2.b8b133
+        ann rescues ann#2 (theme = light) as ann@2.6ba285#2
+        ann takes the new identity ann@2.b8b133
+        bob gets 1 change from ann
+        bob finds a fork after ann#1, into ann@2.6ba285 and ann@2.b8b133
+        bob rescues ann#2 (volume = 3) as ann@2.b8b133#2
+
+`ann#2` is ann's second change. `ann@2.b8b133` is the branch of her history that starts at change 2,
+in the session whose mark starts with b8b133. At the end, the links are mended and all the laptops
+meet. The report then lists the forks, the rescued edits, and any edit that a restore wiped before
+it got out. The exit code is 0, or 1 if the run fails its audit, 2 for bad input, and 3 if output
+was lost.
+
+## Scripts
+Each line is a step, and a line that starts with `#` is a comment. examples/ has three scripts, each
+with its output.
+
+| Step | What happens |
+|-|-|
+| `laptop NAME` | A new laptop is set up. |
+| `set LAPTOP KEY VALUE` | Its user changes a setting. The value is the rest of the line. |
+| `sync LAPTOP PEER` | It starts a meeting, which passes changes both ways. |
+| `backup LAPTOP BACKUP` | Its disk is saved under that name. |
+| `restore LAPTOP BACKUP` | Its disk is replaced by any laptop's backup, and it boots. |
+| `clone LAPTOP NAME` | A new laptop boots from a copy of its disk. |
+| `crash LAPTOP` | It loses its memory, and misses messages until it boots. |
+| `restart LAPTOP` | It boots, whether it was on or off. |
+| `cut LAPTOP PEER`, `mend LAPTOP PEER` | The link between the two goes down, or comes back. |
+| `links loss 10 repeat 20 delay 3` | From now on, 10% of messages are lost, 20% of the rest arrive twice, and each takes up to 3 ticks. |
+| `wait TICKS` | Time passes. Every other step takes one tick. |
+| `show LAPTOP` | Prints its identity and settings. |
+
+## How it works
+Each boot draws a random session mark, so a restored disk never goes on with an old session. A
+change carries its number, its session and the change that it follows. Laptops that meet compare
+their sessions, and send what the other lacks. Two changes that follow the same one are a fork, and
+that one is the last shared change. Each branch is then labeled after its own first change. The
+changes themselves are never rewritten.
+
+src/node.stet has the rules that a node follows, over disk, history, sessions, settings and change.
+The other modules are the simulator, from src/world.stet, and the command.
+
+## What's proved
+These hold of each call that returns, for any history and any message.
+- After a meeting in which no message is lost, both laptops hold every change that either had,
+  whatever its number. This assumes that session marks don't repeat.
+- Booting leaves a disk as it was. A message drops and alters no change, and adds none but those
+  that it carries. A node replies only with changes that it holds, as they were made. So a restore
+  makes no edit.
+- A setting never shows an edit that's stamped earlier than another that the laptop holds for it. A
+  user's own edit shows at once, whatever the clock says.
+- A node reports a fork exactly when a message leaves it with two different changes directly after
+  the same point, at least one of them new. If it already holds a message's changes, it stays as it
+  was and reports nothing. Its own edit never makes a new fork in its history.
+- Each branch of a fork is labeled after its own first change, and in one history an identity and a
+  number name only one change.
+- Laptops that hold the same changes show the same settings, and label those changes alike.
+
+## What's only tested
+- That a whole fleet with no restore or clone never forks, that it ends in agreement through faulty
+  links, and that no edit is lost but those that a restore wiped. Every run is also audited for
+  these, against the simulator's own record.
+- That the latest edit in real time wins, which is compared with a plain model.
+- Which edits count as rescued, the simulator, scripts and the report.
+
+A node checks on every edit that its session and number are unused in its history, and panics if not.
+
+The simulator keeps every laptop and backup in memory. With 16 laptops, 10,000 edits take under a
+second and 330 MB, and 100,000 take about 20 seconds and 4 GB.
