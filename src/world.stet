@@ -46,7 +46,9 @@ pub fn World.new(seed: u64) -> World {
 pub fn World.names(self) -> List<Text> { @machines.keys() }
 
 pub fn World.disk(self, laptop: Str) -> read Disk {
-  match @machines.get(laptop) else panic("the laptop exists") {
+  require @machines.has(laptop)
+
+  match @machines[laptop] {
     :running(node) => node.disk
     :off(disk) => disk
   }
