@@ -1,12 +1,12 @@
 // All that a laptop saves, and so all that a backup or a clone copies.
 import ./change { Change, Identity, Mark, Point, Session, Tag, last_number }
-import ./history { History }
+import ./history { History, precedes }
 import ./settings { Settings, outranks }
 
 pub type Disk {
   pub readonly history: History = History(),
   pub readonly settings: Settings = Settings(),
-  head: Point,  // Just after the last edit that was made on this disk.
+  pub readonly head: Point,  // Just after the last edit that was made on this disk.
 }
   claim @history.reaches(@head)
   // Each setting shows the change to it that ranks highest in the history.
@@ -33,6 +33,8 @@ pub fn Disk.set(edit self, key: Str, value: Str, mark: Mark, now: Int) -> Change
   // A laptop never forks a history that it knows of.
   claim every point: Point { @history.is_fork(point) == (old @history).is_fork(point) }
   claim @identity() == result.made_as
+  claim goes_on_from(old self, result) and @head == :after(result.tag)
+  claim result.tag.session.mark == mark
 
   // Another copy of this disk may have gone on from the head. Skip the numbers known to be used.
   follows = @history.end_of_branch(@head)
@@ -49,6 +51,22 @@ pub fn Disk.set(edit self, key: Str, value: Str, mark: Mark, now: Int) -> Change
   if not @keep(change) { panic("two boots drew the same session mark") }
   @head = :after(tag)
   change
+}
+
+// An edit goes on from the disk's own last edit, under the identity that the disk had. If that
+// branch has since forked, the edit starts another, and names it.
+pub spec fn goes_on_from(disk: Disk, change: Change) -> Bool {
+  history = disk.history
+  new_branch = Identity { origin: disk.identity().origin, branch: change.tag }
+
+  history.reaches(change.follows)
+    and history.identity_at(change.follows) == disk.identity()
+    and (if disk.head is :after(last) {
+      precedes(history.changes, last, change.follows)
+    } else {
+      true
+    })
+    and change.made_as == if history.is_fork(change.follows) { new_branch } else { disk.identity() }
 }
 
 // A session goes on for as long as one boot's changes directly follow each other.

@@ -40,3 +40,13 @@ test "a disk that's on neither branch of a fork starts a third with its next edi
   expect disk.identity() == change.made_as
   expect disk.settings.value("theme") == "blue"
 }
+
+test "an edit goes on from the disk's own branch, even if the other is longer" {
+  var disk = Disk("ann"), twin = Disk("ann")
+  own = disk.set("theme", "dark", 1, 0)
+  for value in ["light", "blue"] { expect disk.keep(twin.set("theme", value, 2, 0)) }
+  change = disk.set("font", "12", 1, 0)
+
+  expect change.follows == :after(own.tag)
+  expect change.made_as == Identity { origin: "ann", branch: own.tag }
+}

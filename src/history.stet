@@ -1,6 +1,6 @@
 // Every change that a laptop knows of. Each change follows another, so one laptop's changes form a
 // line, until a restore or a clone makes it fork into a tree.
-import ./change { Change, Identity, Point, Tag }
+import ./change { Change, Identity, Point, Tag, last_number }
 import ./sessions { Sessions }
 
 part proofs/labels
@@ -69,6 +69,17 @@ pub spec fn is_in_order(changes: [Change]) -> Bool {
 
 pub spec fn History.holds(self, change: Change) -> Bool { @changes.get(change.tag) == change }
 
+// Whether this change is on the line of those that lead up to the point.
+pub spec fn precedes(changes: Map<Tag, Change>, tag: Tag, point: Point) -> Bool {
+  decreases last_number(point)
+
+  claim if result { changes.has(tag) and tag.number <= last_number(point) }
+
+  :after(last) = point else return false
+  change = changes.get(last) else return false
+  change.tag == last and (last == tag or precedes(changes, tag, change.follows))
+}
+
 pub fn History.new() -> History { History {} }
 
 // Whether the history holds everything that leads up to this point.
@@ -102,9 +113,20 @@ pub fn History.branches_at(self, fork: Point) -> List<Identity> {
 pub fn History.end_of_branch(self, from: Point) -> Point {
   claim if @reaches(from) { @reaches(result) }
   claim not @followers.has(result) or @is_fork(result)
+  claim if @reaches(from) { @identity_at(result) == @identity_at(from) }
+  claim if @reaches(from) and from is :after(tag) { precedes(@changes, tag, result) }
 
   var point = from
-  while only_follower(@followers, point) is some(next) { point = :after(next) }
+  while only_follower(@followers, point) is some(next) {
+    invariant if @reaches(from) {
+      @reaches(point) and @identity_at(point) == @identity_at(from)
+    }
+
+    invariant if @reaches(from) and from is :after(tag) { precedes(@changes, tag, point) }
+
+    point = :after(next)
+  }
+
   point
 }
 

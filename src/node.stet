@@ -1,7 +1,7 @@
 // The rules that each running laptop follows. They use no clock, network or randomness of their
 // own. Whoever hosts a node saves its disk after each call, and then sends the message.
 import ./change { Change, Mark, Point, Tag }
-import ./disk { Disk }
+import ./disk { Disk, goes_on_from }
 import ./history { History, is_in_order }
 import ./sessions { Sessions }
 
@@ -47,6 +47,9 @@ pub fn Node.set(edit self, key: Str, value: Str, now: Int) -> Change {
   claim every point: Point {
     @disk.history.is_fork(point) == (old @disk.history).is_fork(point)
   }
+
+  claim goes_on_from(old @disk, result)
+  claim @disk.head == :after(result.tag) and @disk.identity() == result.made_as
 
   @disk.set(key, value, @mark, now)
 }
