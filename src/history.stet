@@ -3,7 +3,7 @@
 import ./change { Change, Identity, Point, Tag, last_number }
 import ./sessions { Sessions }
 
-part proofs/labels
+part proofs/labels, proofs/lines
 
 pub type History {
   pub readonly changes: Map<Tag, Change> = Map(),
@@ -78,6 +78,38 @@ pub spec fn precedes(changes: Map<Tag, Change>, tag: Tag, point: Point) -> Bool 
   :after(last) = point else return false
   change = changes.get(last) else return false
   change.tag == last and (last == tag or precedes(changes, tag, change.follows))
+}
+
+// Whether this point is past a fork, on the branch that starts with `first`.
+pub spec fn History.is_on_branch(self, point: Point, first: Tag) -> Bool {
+  precedes(@changes, first, point) and @is_fork(@changes[first].follows)
+}
+
+pub spec fn History.is_within(self, larger: History) -> Bool {
+  every _, change in @changes { larger.holds(change) }
+}
+
+// Fresh session marks see to this.
+pub spec fn are_tags_unique(ours: History, theirs: History) -> Bool {
+  every tag, change in ours.changes { not theirs.changes.has(tag) or theirs.holds(change) }
+}
+
+// The point has a new identity exactly if it's now on a branch that starts after its old identity
+// did. The new one has the same origin, and is named after a branch that it's newly on.
+pub spec fn is_renamed_by_forks(before: History, after: History, point: Point) -> Bool {
+  if not before.reaches(point) or not after.reaches(point) { return false }
+  was = before.identity_at(point)
+  now = after.identity_at(point)
+  has_forked = any first: Tag {
+    after.is_on_branch(point, first) and first.number > first_number(was)
+  }
+
+  if not has_forked { return now == was }
+  now != was
+    and now.origin == was.origin
+    and now.branch is some(first)
+    and after.is_on_branch(point, first)
+    and not before.is_on_branch(point, first)
 }
 
 pub fn History.new() -> History { History {} }

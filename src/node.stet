@@ -2,7 +2,9 @@
 // own. Whoever hosts a node saves its disk after each call, and then sends the message.
 import ./change { Change, Mark, Point, Tag }
 import ./disk { Disk, goes_on_from }
-import ./history { History, is_in_order }
+import ./history {
+  History, are_tags_unique, is_in_order, is_renamed_by_forks, lines_agree, only_own_forks_rename,
+}
 import ./sessions { Sessions }
 
 part proofs/meeting
@@ -65,6 +67,18 @@ pub fn Node.receive(edit self, message: Message) -> Receipt {
     every change in carried(message) { @disk.history.changes.has(change.tag) }
   }
 
+  // A laptop that learns of a fork in its own branch takes a new identity, and any other keeps the
+  // one that it had.
+  claim @disk.head == old @disk.head
+  claim is_renamed_by_forks(old @disk.history, @disk.history, @disk.head) by {
+    only_own_forks_rename(old @disk.history, @disk.history, @disk.head)
+  }
+
+  // So it's never renamed without being told of a fork.
+  claim if result.forks.is_empty() { @disk.identity() == (old @disk).identity() } by {
+    renaming_is_reported(result.forks, old @disk.history, @disk.history, @disk.head)
+  }
+
   // A repeat changes nothing, and reports nothing.
   claim if every change in carried(message) { (old @disk.history).holds(change) } {
     identical(self, old self) and result.added.is_empty() and result.forks.is_empty()
@@ -110,7 +124,7 @@ fn Node.merge(edit self, changes: [Change]) -> Receipt {
     every change in changes { @disk.history.changes.has(change.tag) }
   }
 
-  claim result.reply is none
+  claim result.reply is none and @disk.head == old @disk.head
 
   var receipt = Receipt {}
   for at, change in changes {
@@ -124,7 +138,7 @@ fn Node.merge(edit self, changes: [Change]) -> Receipt {
       every i in 0..at { @disk.history.changes.has(changes[i].tag) }
     }
 
-    invariant receipt.reply is none
+    invariant receipt.reply is none and @disk.head == old @disk.head
 
     if not @disk.keep(change) { continue }
     receipt.added.push(change.tag)
@@ -164,4 +178,19 @@ spec fn can_follow(changes: [Change], history: History) -> Bool {
 spec fn catches_up(changes: [Change], theirs: Sessions, history: History) -> Bool {
   is_in_order(changes)
     and every tag, change in history.changes { theirs.covers(tag) or changes.has(change) }
+}
+
+proof fn renaming_is_reported(forks: [Point], before: History, after: History, point: Point) {
+  require is_renamed_by_forks(before, after, point), before.is_within(after)
+  require are_new_forks(forks, before, after), forks.is_empty()
+
+  claim after.identity_at(point) == before.identity_at(point)
+
+  lines_agree(before, after, point)
+  if after.identity_at(point).branch is some(first) and after.is_on_branch(point, first) {
+    fork = after.changes[first].follows
+    rivals = after.followers[fork]
+    prove before.holds(after.changes[rivals[0]]) and before.holds(after.changes[rivals[1]])
+    prove before.is_fork(fork)
+  }
 }

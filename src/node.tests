@@ -57,6 +57,19 @@ test "an answer that was meant for the disk before a restore leaves no gap" {
   expect ann.disk.history.changes == bob.disk.history.changes
 }
 
+test "a fork renames the laptops on its branches, and not one that stopped short of it" {
+  var ann = Node.boot(Disk("ann"), 1)
+  _ = ann.set("theme", "dark", 1)
+  var twin = Node.boot(ann.disk, 2), idle = Node.boot(ann.disk, 3)
+  ours = ann.set("font", "12", 2)
+  theirs = twin.set("font", "14", 3)
+  news = Message.delivery([ours, theirs])
+
+  expect ann.receive(news).forks == [ours.follows] and idle.receive(news).forks == [ours.follows]
+  expect ann.disk.identity() == Identity { origin: "ann", branch: ours.tag }
+  expect idle.disk.identity() == Identity { origin: "ann" }
+}
+
 // The rest of this file sets nodes against a hostile world: clocks jump both ways, and any message
 // that was ever sent can reach any node at any time. The answers are worked out the slow way, from
 // just the list of changes.

@@ -1,11 +1,6 @@
 // What a whole meeting achieves, between any two nodes.
 part of node
 
-// Fresh session marks see to this.
-spec fn are_tags_unique(ours: History, theirs: History) -> Bool {
-  every tag, change in ours.changes { not theirs.changes.has(tag) or theirs.holds(change) }
-}
-
 // Holds a meeting in which no message is lost, and returns the forks that either side found.
 pub fn meet(edit caller: Node, edit peer: Node) -> List<Point> {
   // Both keep every change that either had, whatever its number, and gain no other.

@@ -1,0 +1,55 @@
+// How the line of changes that leads up to a point decides its identity.
+part of history
+
+// An identity is named after the last branch on the line that leads up to it.
+pub proof fn last_branch_names(history: History, point: Point) {
+  require history.reaches(point)
+  decreases last_number(point)
+
+  claim if history.identity_at(point).branch is some(first) { history.is_on_branch(point, first) }
+  claim every first: Tag {
+    if history.is_on_branch(point, first) {
+      first.number < first_number(history.identity_at(point))
+        or history.identity_at(point).branch == first
+    }
+  }
+
+  if point is :after(tag) { last_branch_names(history, history.changes[tag].follows) }
+}
+
+// Two laptops that both reach a point have the same line up to it.
+pub proof fn lines_agree(ours: History, theirs: History, point: Point) {
+  require are_tags_unique(ours, theirs), ours.reaches(point), theirs.reaches(point)
+  decreases last_number(point)
+
+  claim ours.identity_at(point).origin == theirs.identity_at(point).origin
+  claim every tag: Tag {
+    precedes(ours.changes, tag, point) == precedes(theirs.changes, tag, point)
+  }
+
+  if point is :after(tag) { lines_agree(ours, theirs, ours.changes[tag].follows) }
+}
+
+// As a history grows, a point's identity changes exactly when its own branch turns out to fork.
+pub proof fn only_own_forks_rename(before: History, after: History, point: Point) {
+  require before.is_within(after), before.reaches(point)
+
+  claim is_renamed_by_forks(before, after, point)
+
+  lines_agree(before, after, point)
+  last_branch_names(before, point)
+  last_branch_names(after, point)
+  if before.identity_at(point).branch is some(first) {
+    forks_stay(before, after, before.changes[first].follows)
+  }
+}
+
+// A history that grows keeps its forks.
+pub proof fn forks_stay(before: History, after: History, point: Point) {
+  require before.is_within(after), before.is_fork(point)
+
+  claim after.is_fork(point)
+
+  tags = before.followers[point]
+  prove after.holds(before.changes[tags[0]]) and after.holds(before.changes[tags[1]])
+}
