@@ -9,6 +9,8 @@
 - **Does a clone copy memory too?** No: a backup or a clone copies the disk, and the copy boots and
   draws its own session mark. Marks are 64 random bits, and are assumed never to repeat. A resumed
   snapshot of a running machine would have to draw a new mark before it edits.
+- **Is an edit rescued if the fork that its laptop missed comes before one that it knew of?** No. It
+  was made under the later branch's identity, which no other edit can be mistaken for, and keeps it.
 - **Can a peer lie?** No. Links lose, repeat, delay and reorder messages, but don't alter them.
 
 ## Rules that must always hold
@@ -22,8 +24,9 @@
 6. My edit takes effect on my laptop at once, and is never lost unless a restore wipes every copy.
 
 ## Other rules that a user would notice
-- An edit counts as rescued if it was made past a fork that its laptop didn't yet know of. That
-  covers both branches, since a peer that went by numbers could have ignored either.
+- An edit counts as rescued if it was made past a fork that its laptop didn't yet know of, and
+  past no later one that it did. That covers both branches, since a peer that went by numbers could
+  have ignored either.
 - Reusing a number is no fork if the first change to bear it was wiped before anyone heard of it.
 - A restored or cloned laptop that catches up before it edits keeps its identity, and goes on from
   the last number. Two copies can share an identity until they really use the same number.

@@ -3,7 +3,7 @@
 import ./change { Change, Identity, Point, Tag, last_number }
 import ./sessions { Sessions }
 
-part proofs/labels, proofs/lines
+part proofs/labels, proofs/lines, proofs/rescues
 
 pub type History {
   pub readonly changes: Map<Tag, Change> = Map(),
@@ -133,7 +133,13 @@ pub fn History.is_fork(self, point: Point) -> Bool {
   @followers.get(point) is some(tags) and tags.size > 1
 }
 
-pub fn History.forks(self) -> List<Point> { @followers.keys().filter(point => @is_fork(point)) }
+pub fn History.forks(self) -> List<Point> {
+  claim every point: Point {
+    result.count_of(point) == if @is_fork(point) { 1 } else { 0 }
+  }
+
+  @followers.keys().filter(point => @is_fork(point))
+}
 
 pub fn History.branches_at(self, fork: Point) -> List<Identity> {
   require @is_fork(fork)
@@ -184,6 +190,14 @@ pub fn History.label_for(self, tag: Tag, follows: Point) -> Identity {
 // label to keep from being mistaken for another change.
 pub fn History.is_rescued(self, tag: Tag) -> Bool {
   require @changes.has(tag)
+
+  claim result == any first: Tag {
+    @is_on_branch(:after(tag), first) and first.number > first_number(@changes[tag].made_as)
+  } by {
+    last_branch_names(self, :after(tag))
+  }
+
+  claim if result { @labels[tag] != @changes[tag].made_as }
 
   first_number(@labels[tag]) > first_number(@changes[tag].made_as)
 }

@@ -71,6 +71,16 @@ test "a change made under its branch's new identity needs no rescue" {
   expect not history_of([left, informed]).is_rescued(informed.tag)
 }
 
+test "a change made on a known branch is rescued by a later fork, and not by an earlier one" {
+  trunk = first_change(1)
+  left = change_after(trunk, 1)
+  informed = Change { ..change_after(left, 1), made_as: branch_of(left) }
+  known = [trunk, left, change_after(trunk, 2), informed]
+
+  expect not history_of(known + [first_change(3)]).is_rescued(informed.tag)
+  expect history_of(known + [change_after(left, 3)]).is_rescued(informed.tag)
+}
+
 test "comparing sessions shows what each side lacks, even when their numbers match" {
   trunk = first_change(1)
   before_restore = change_after(trunk, 1)

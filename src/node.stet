@@ -61,6 +61,7 @@ pub fn Node.hello(self) -> Message { :hello(@disk.history.sessions) }
 
 pub fn Node.receive(edit self, message: Message) -> Receipt {
   claim is_merge(old @disk.history, @disk.history, carried(message))
+  claim are_new_changes(result.added, old @disk.history, @disk.history)
   claim are_new_forks(result.forks, old @disk.history, @disk.history)
 
   claim if can_follow(carried(message), old @disk.history) {
@@ -115,6 +116,7 @@ pub fn Node.receive(edit self, message: Message) -> Receipt {
 
 fn Node.merge(edit self, changes: [Change]) -> Receipt {
   claim is_merge(old @disk.history, @disk.history, changes)
+  claim are_new_changes(result.added, old @disk.history, @disk.history)
   claim are_new_forks(result.forks, old @disk.history, @disk.history)
   claim if every change in changes { (old @disk.history).holds(change) } {
     identical(self, old self) and result.added.is_empty() and result.forks.is_empty()
@@ -129,6 +131,7 @@ fn Node.merge(edit self, changes: [Change]) -> Receipt {
   var receipt = Receipt {}
   for at, change in changes {
     invariant is_merge(old @disk.history, @disk.history, changes)
+    invariant are_new_changes(receipt.added, old @disk.history, @disk.history)
     invariant are_new_forks(receipt.forks, old @disk.history, @disk.history)
     invariant if every each in changes { (old @disk.history).holds(each) } {
       identical(self, old self) and receipt.added.is_empty() and receipt.forks.is_empty()
@@ -152,6 +155,12 @@ fn Node.merge(edit self, changes: [Change]) -> Receipt {
 spec fn is_merge(before: History, after: History, arrived: [Change]) -> Bool {
   (every _, change in before.changes { after.holds(change) })
     and every _, change in after.changes { before.holds(change) or arrived.has(change) }
+}
+
+spec fn are_new_changes(tags: [Tag], before: History, after: History) -> Bool {
+  every tag: Tag {
+    tags.has(tag) == (after.changes.has(tag) and not before.changes.has(tag))
+  }
 }
 
 // These are exactly the forks that have gained a branch.

@@ -38,6 +38,11 @@ pub fn totals(world: World) -> Text {
 }
 
 fn rescued(history: History) -> List<Tag> {
+  // Each rescued edit is listed once, and no other is.
+  claim every tag: Tag {
+    result.count_of(tag) == if history.changes.has(tag) and history.is_rescued(tag) { 1 } else { 0 }
+  }
+
   history.changes.keys().filter(tag => history.is_rescued(tag))
 }
 
