@@ -3,11 +3,12 @@
 import ./change { Change, Mark, Point, Tag }
 import ./disk { Disk, goes_on_from }
 import ./history {
-  History, are_tags_unique, is_in_order, is_renamed_by_forks, lines_agree, only_own_forks_rename,
+  History, are_tags_unique, forks_stay, is_in_order, is_renamed_by_forks, line_goes_on,
+  line_is_straight, lines_agree, only_own_forks_rename, precedes,
 }
 import ./sessions { Sessions }
 
-part proofs/meeting
+part proofs/fleet, proofs/meeting
 
 // A meeting is these three messages in turn. Neither side remembers that it's in one, so any of
 // them may be lost, repeated or late, or arrive after a crash or a restore.
@@ -28,6 +29,7 @@ pub data Receipt {
 }
 
 pub type Node { pub readonly disk: Disk, mark: Mark }
+  claim every method { @mark == old @mark }
 
 // A node can't tell a restart from a restore or a clone, so all three boot the same way.
 pub fn Node.boot(take disk: Disk, fresh_mark: Mark) -> Node {
@@ -44,7 +46,9 @@ pub fn Node.stop(take self) -> Disk {
 }
 
 pub fn Node.set(edit self, key: Str, value: Str, now: Int) -> Change {
-  claim @disk.settings.value(key) == value and @disk.history.holds(result)
+  claim result.key == key and result.value == value and @disk.settings.value(key) == value
+  claim not (old @disk.history).changes.has(result.tag) and @disk.history.holds(result)
+  claim result.tag.session.mark == @mark
   claim is_merge(old @disk.history, @disk.history, [result])
   claim every point: Point {
     @disk.history.is_fork(point) == (old @disk.history).is_fork(point)

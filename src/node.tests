@@ -70,6 +70,22 @@ test "a fork renames the laptops on its branches, and not one that stopped short
   expect idle.disk.identity() == Identity { origin: "ann" }
 }
 
+test "the fleet that the proofs are about delivers edits, and forks once a disk is copied" {
+  var fleet = Fleet {}
+  fleet.set_up("ann", 1)
+  last_shared = fleet.set(0, "theme", "dark", 1)
+  fleet.clone(0, 2)
+  fleet.restart(0, 3)
+  _ = fleet.set(0, "font", "12", 2)
+  _ = fleet.set(1, "volume", "3", 3)
+  fleet.call(0)
+
+  expect fleet.deliver(0, 1).is_empty()
+  expect fleet.deliver(1, 0) == [Point.after(last_shared.tag)]
+  expect fleet.deliver(1, 0).is_empty()
+  expect fleet.nodes[0].disk.history.changes == fleet.edits.changes
+}
+
 // The rest of this file sets nodes against a hostile world: clocks jump both ways, and any message
 // that was ever sent can reach any node at any time. The answers are worked out the slow way, from
 // just the list of changes.

@@ -53,3 +53,45 @@ pub proof fn forks_stay(before: History, after: History, point: Point) {
   tags = before.followers[point]
   prove after.holds(before.changes[tags[0]]) and after.holds(before.changes[tags[1]])
 }
+
+// A line has one origin, and uses each number once.
+pub proof fn line_is_straight(history: History, point: Point) {
+  require history.reaches(point)
+  decreases last_number(point)
+
+  claim every a: Tag {
+    if precedes(history.changes, a, point) {
+      history.labels[a].origin == history.identity_at(point).origin and every b: Tag {
+        if precedes(history.changes, b, point) and a.number == b.number { a == b }
+      }
+    }
+  }
+
+  if point is :after(tag) { line_is_straight(history, history.changes[tag].follows) }
+}
+
+// A change that goes on from a line has all of that line before it.
+pub proof fn line_goes_on(before: History, after: History, end: Point, change: Change) {
+  require before.is_within(after), before.reaches(change.follows), after.holds(change)
+  require if end is :after(last) { precedes(before.changes, last, change.follows) }
+
+  claim every tag: Tag {
+    if precedes(before.changes, tag, end) { precedes(after.changes, tag, :after(change.tag)) }
+  }
+
+  lines_agree(before, after, change.follows)
+  if end is :after(last) { lines_join(before, last, change.follows) }
+}
+
+proof fn lines_join(history: History, middle: Tag, point: Point) {
+  require precedes(history.changes, middle, point)
+  decreases last_number(point)
+
+  claim every tag: Tag {
+    if precedes(history.changes, tag, :after(middle)) { precedes(history.changes, tag, point) }
+  }
+
+  if point is :after(last) and last != middle {
+    lines_join(history, middle, history.changes[last].follows)
+  }
+}

@@ -1,0 +1,126 @@
+// What holds of a whole fleet, after any number of steps in any order.
+part of node
+
+// Nodes on the worst network that doesn't lie: any message that was ever sent can reach any node,
+// any number of times or never. A crash is a wait until the restart. A backup is a copy that takes
+// no step, and a restore is a copy of that, after which the old node takes none.
+pub type Fleet {
+  pub readonly nodes: List<Node> = [],
+  pub readonly sent: List<Message> = [],
+  pub readonly edits: History = History(),  // Every edit that a user has made.
+  pub readonly copied: Set<Text> = Set(),   // The origins whose disks have been copied.
+  drawn_by: Map<Mark, Size> = Map(),        // The node that drew each mark.
+}
+  // Nodes and messages hold only what users made, just as they made it. No other step is an edit.
+  claim every node in @nodes { node.disk.history.is_within(@edits) }
+  claim every message in @sent {
+    every change in carried(message) { @edits.holds(change) }
+  }
+  claim every method except [set] { identical(@edits, old @edits) }
+  // The edits that one node has made, in all of its boots, lie on one line.
+  claim every at, node in @nodes { @drawn_by.get(node.mark) == at }
+  claim every tag, _ in @edits.changes {
+    @drawn_by.get(tag.session.mark) is some(at) and at < @nodes.size and @nodes[at].is_past(tag)
+  }
+  // Only copies share an origin.
+  claim every j in 0..@nodes.size {
+    every i in 0..j {
+      @nodes[i].origin() != @nodes[j].origin() or @copied.has(@nodes[j].origin())
+    }
+  }
+
+fn Node.origin(self) -> Text { @disk.identity().origin }
+
+spec fn Node.is_past(self, tag: Tag) -> Bool { precedes(@disk.history.changes, tag, @disk.head) }
+
+pub fn Fleet.set_up(edit self, name: Str, mark: Mark) {
+  require not @drawn_by.has(mark), every node in @nodes { node.origin() != name }
+
+  @drawn_by[mark] = @nodes.size
+  @nodes.push(Node.boot(Disk(name), mark))
+}
+
+pub fn Fleet.clone(edit self, at: Size, mark: Mark) {
+  require at < @nodes.size, not @drawn_by.has(mark)
+
+  @copied.add(@nodes[at].origin())
+  @drawn_by[mark] = @nodes.size
+  @nodes.push(Node.boot(@nodes[at].disk, mark))
+}
+
+pub fn Fleet.restart(edit self, at: Size, mark: Mark) {
+  require at < @nodes.size, not @drawn_by.has(mark)
+
+  @drawn_by[mark] = at
+  @nodes[at] = Node.boot(copy @nodes[at].disk, mark)
+}
+
+pub fn Fleet.set(edit self, at: Size, key: Str, value: Str, now: Int) -> Change {
+  require at < @nodes.size
+
+  claim result.key == key and result.value == value
+  claim is_merge(old @edits, @edits, [result])
+
+  spec was = @nodes[at].disk
+  change = @nodes[at].set(key, value, now)
+  proof line_goes_on(was.history, @nodes[at].disk.history, was.head, change)
+  prove not @edits.changes.has(change.tag) and @edits.reaches(change.follows)
+  _ = @edits.add(change)
+  change
+}
+
+pub fn Fleet.call(edit self, at: Size) {
+  require at < @nodes.size
+
+  @sent.push(@nodes[at].hello())
+}
+
+// Delivers one of the messages that have been sent, and returns the forks that are reported.
+pub fn Fleet.deliver(edit self, message: Size, to: Size) -> List<Point> {
+  require message < @sent.size, to < @nodes.size
+
+  // Restarts and faulty links never make a node report a fork. That takes a restore or a clone.
+  claim every point in result {
+    @edits.is_fork(point) and @copied.has(@edits.identity_at(point).origin)
+  }
+
+  spec was = @nodes[to].disk
+  receipt = @nodes[to].receive(@sent[message])
+  if receipt.reply is some(reply) { @sent.push(reply) }
+  proof lines_agree(was.history, @nodes[to].disk.history, was.head)
+  prove every point in receipt.forks {
+    @edits.is_fork(point) and @copied.has(@edits.identity_at(point).origin)
+  } by {
+    forks_stay(@nodes[to].disk.history, @edits, point)
+    only_copies_fork(
+      self,
+      @edits.changes[@edits.followers[point][0]],
+      @edits.changes[@edits.followers[point][1]],
+    )
+  }
+
+  receipt.forks
+}
+
+// Any two branches of a fork were started on different copies of one disk. So a laptop never forks
+// from its own edits, even if it has been restored or cloned before.
+pub proof fn only_copies_fork(fleet: Fleet, a: Change, b: Change) {
+  require fleet.edits.holds(a), fleet.edits.holds(b), a != b, a.follows == b.follows
+
+  claim fleet.drawn_by[a.tag.session.mark] != fleet.drawn_by[b.tag.session.mark]
+  claim fleet.copied.has(fleet.edits.identity_at(a.follows).origin)
+
+  ours = fleet.nodes[fleet.drawn_by[a.tag.session.mark]].disk
+  theirs = fleet.nodes[fleet.drawn_by[b.tag.session.mark]].disk
+  lines_agree(ours.history, fleet.edits, ours.head)
+  lines_agree(theirs.history, fleet.edits, theirs.head)
+  line_is_straight(fleet.edits, ours.head)
+  line_is_straight(fleet.edits, theirs.head)
+}
+
+// So what `meet` claims holds of any two nodes in a fleet.
+pub proof fn tags_are_unique(fleet: Fleet, a: Size, b: Size) {
+  require a < fleet.nodes.size, b < fleet.nodes.size
+
+  claim are_tags_unique(fleet.nodes[a].disk.history, fleet.nodes[b].disk.history)
+}
