@@ -2,10 +2,7 @@
 // own. Whoever hosts a node saves its disk after each call, and then sends the message.
 import ./change { Change, Mark, Point, Tag }
 import ./disk { Disk, goes_on_from }
-import ./history {
-  History, are_tags_unique, forks_stay, is_in_order, is_renamed_by_forks, line_goes_on,
-  line_is_straight, lines_agree, only_own_forks_rename, precedes,
-}
+import ./history { History, is_in_order, is_renamed_by_forks, lines_agree, only_own_forks_rename }
 import ./sessions { Sessions }
 
 part proofs/fleet, proofs/meeting

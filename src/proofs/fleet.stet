@@ -1,6 +1,11 @@
 // What holds of a whole fleet, after any number of steps in any order.
 part of node
 
+import ../history {
+  are_tags_unique, forks_stay, last_branch_names, line_goes_on, line_is_straight, names_agree,
+  namesakes_are_rescued, precedes,
+}
+
 // Nodes on the worst network that doesn't lie: any message that was ever sent can reach any node,
 // any number of times or never. A crash is a wait until the restart. A backup is a copy that takes
 // no step, and a restore is a copy of that, after which the old node takes none.
@@ -17,6 +22,7 @@ pub type Fleet {
     every change in carried(message) { @edits.holds(change) }
   }
   claim every method except [set] { identical(@edits, old @edits) }
+  claim every _, change in @edits.changes { @edits.is_truly_named(change) }
   // The edits that one node has made, in all of its boots, lie on one line.
   claim every at, node in @nodes { @drawn_by.get(node.mark) == at }
   claim every tag, _ in @edits.changes {
@@ -66,6 +72,12 @@ pub fn Fleet.set(edit self, at: Size, key: Str, value: Str, now: Int) -> Change 
   proof line_goes_on(was.history, @nodes[at].disk.history, was.head, change)
   prove not @edits.changes.has(change.tag) and @edits.reaches(change.follows)
   _ = @edits.add(change)
+  proof last_branch_names(@nodes[at].disk.history, :after(change.tag))
+  proof names_agree(@nodes[at].disk.history, @edits, change)
+  prove every _, each in (old @edits).changes { @edits.is_truly_named(each) } by {
+    names_agree(old @edits, @edits, each)
+  }
+
   change
 }
 
@@ -123,4 +135,20 @@ pub proof fn tags_are_unique(fleet: Fleet, a: Size, b: Size) {
   require a < fleet.nodes.size, b < fleet.nodes.size
 
   claim are_tags_unique(fleet.nodes[a].disk.history, fleet.nodes[b].disk.history)
+}
+
+// If two different edits were made under one identity and number, every node that gets both
+// rescues both.
+pub proof fn every_namesake_is_rescued(fleet: Fleet, at: Size, a: Change, b: Change) {
+  require at < fleet.nodes.size
+  require fleet.nodes[at].disk.history.holds(a), fleet.nodes[at].disk.history.holds(b)
+  require a != b, a.made_as == b.made_as, a.tag.number == b.tag.number
+
+  claim fleet.nodes[at].disk.history.is_rescued(a.tag)
+  claim fleet.nodes[at].disk.history.is_rescued(b.tag)
+
+  history = fleet.nodes[at].disk.history
+  names_agree(fleet.edits, history, a)
+  names_agree(fleet.edits, history, b)
+  namesakes_are_rescued(history, a, b)
 }

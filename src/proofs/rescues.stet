@@ -24,6 +24,14 @@ pub spec fn History.is_truly_named(self, change: Change) -> Bool {
     and if change.made_as.branch is some(first) { precedes(@changes, first, :after(change.tag)) }
 }
 
+pub proof fn names_agree(ours: History, theirs: History, change: Change) {
+  require are_tags_unique(ours, theirs), ours.is_truly_named(change), theirs.holds(change)
+
+  claim theirs.is_truly_named(change)
+
+  lines_agree(ours, theirs, :after(change.tag))
+}
+
 // Two different edits that were made under one identity and number are both rescued.
 pub proof fn namesakes_are_rescued(history: History, a: Change, b: Change) {
   require history.is_truly_named(a), history.is_truly_named(b)
