@@ -1,11 +1,28 @@
 // What really happened in a simulation, which no laptop knows, and an audit of the laptops by it.
-import ./change { Change, Tag }
+import ./change { Change, Identity, Point, Tag }
 import ./disk { Disk }
 
 pub data Ledger {
   edits: Map<Tag, Change> = Map(),  // Every edit, as its user made it.
   wiped: Set<Tag> = Set(),          // Those that a restore took off the last laptop to hold them.
   copied: Set<Text> = Set(),        // The origins whose disks were restored or cloned.
+}
+
+// What the audit reads of a disk. Unlike a Disk, it can break any rule, so the audit can be tested.
+pub data Snapshot {
+  changes: Map<Tag, Change>,
+  labels: Map<Tag, Identity>,
+  forks: List<Point>,
+  winners: Map<Text, Change>,
+}
+
+pub fn Snapshot.new(disk: Disk) -> Snapshot {
+  Snapshot {
+    changes: disk.history.changes,
+    labels: disk.history.labels,
+    forks: disk.history.forks(),
+    winners: disk.settings.winners,
+  }
 }
 
 pub table Breach | message: Str {
@@ -16,20 +33,22 @@ pub table Breach | message: Str {
   shared_label   | "two changes have the same identity and number"
 }
 
-// Audits the disks of laptops that have all met.
-pub fn Ledger.breaches(self, disks: [Disk]) -> List<Breach> {
-  Breach.all.filter(breach => disks.any(disk => @is_breached(breach, disk, disks[0])))
+// Audits the disk of a laptop that has met all the others, beside that of one peer.
+pub fn Ledger.breaches(self, disk: Snapshot, peer: Snapshot) -> List<Breach> {
+  Breach.all.filter(breach => @is_breached(breach, disk, peer))
 }
 
-fn Ledger.is_breached(self, breach: Breach, disk: Disk, peer: Disk) -> Bool {
-  history = disk.history
+fn Ledger.is_breached(self, breach: Breach, disk: Snapshot, peer: Snapshot) -> Bool {
   match breach {
-    :disagreement => history.labels != peer.history.labels or disk.settings != peer.settings
-    :lost_edit => @edits.any((tag, _) => not history.changes.has(tag) and not @wiped.has(tag))
-    :invented_edit => history.changes.any((tag, change) => @edits.get(tag) != change)
-    :false_fork => history.forks().any(fork => not @copied.has(history.identity_at(fork).origin))
+    :disagreement => disk.labels != peer.labels or disk.winners != peer.winners
+    :lost_edit => @edits.any((tag, _) => not disk.changes.has(tag) and not @wiped.has(tag))
+    :invented_edit => disk.changes.any((tag, change) => @edits.get(tag) != change)
+    :false_fork => disk.forks.any(fork => not @copied.has(match fork {
+      :start(laptop) => laptop
+      :after(tag) => disk.labels[tag].origin
+    }))
     :shared_label => {
-      Set.of(history.labels.map((tag, label) => (label, tag.number))).size != history.changes.size
+      Set.of(disk.labels.map((tag, label) => (label, tag.number))).size != disk.changes.size
     }
   }
 }

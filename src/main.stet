@@ -2,7 +2,7 @@ import cli
 import io
 import system
 import ./script
-import ./simulation
+import ./simulation { Outcome }
 import ./story { Mix }
 
 // Simulates laptops that sync their settings through restores, clones, crashes and faulty links.
@@ -40,6 +40,10 @@ fn play(text: Str, options: Options) -> u8 {
     return report(2, "line {bad.number}: {bad.reason}")
   }
 
+  conclude(outcome)
+}
+
+fn conclude(outcome: Outcome) -> u8 {
   exit_code = print(outcome.output)
   if outcome.breaches.is_empty() { return exit_code }
   report(1, "the audit failed: {outcome.breaches.map(breach => breach.message).join("; ")}")

@@ -53,6 +53,22 @@ test "an edit that a restore wipes before anyone hears of it is reported, and is
   })
 }
 
+// No script is known to fail the audit, so this stands in for one.
+fn failed_run() -> u8 {
+  conclude(Outcome { output: "totals\n", breaches: [:lost_edit, :shared_label] })
+}
+
+test "a run that fails its audit prints its report, and exits with 1" with scenarios {
+  scenarios.run(failed_run, autostart: false, () => {
+    expect run_command("") == CommandResult {
+      exit_code: 1,
+      stdout: "totals\n",
+      stderr: "lapsync: the audit failed: an edit was lost that no restore wiped; "
+        + "two changes have the same identity and number\n",
+    }
+  })
+}
+
 test "an empty script has nothing to report" with scenarios {
   with_tool(() => {
     expect run_command("run -").stdout.contains("Edits: 0 made, 0 kept")

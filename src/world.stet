@@ -3,7 +3,7 @@
 import random
 import ./change { Change, Identity, Point, Tag }
 import ./disk { Disk }
-import ./ledger { Breach, Ledger }
+import ./ledger { Breach, Ledger, Snapshot }
 import ./network { Network, Packet }
 import ./node { Node, Receipt }
 import ./step { Step }
@@ -55,7 +55,12 @@ pub fn World.disk(self, laptop: Str) -> read Disk {
 }
 
 // The rules that were broken, once the world has settled.
-pub fn World.audit(self) -> List<Breach> { @ledger.breaches(@names().map(name => @disk(name))) }
+pub fn World.audit(self) -> List<Breach> {
+  names = @names()
+  peer = Snapshot(@disk(names.first() else return []))
+  found = names.flat_map(name => @ledger.breaches(Snapshot(@disk(name)), peer))
+  Breach.all.filter(breach => found.has(breach))
+}
 
 // The edits that no laptop holds any more.
 pub fn World.wiped_edits(self) -> List<Change> {

@@ -50,6 +50,15 @@ test "settling reaches a laptop that's off behind a cut link" {
   expect world.disk("bob").settings.value("theme") == "dark"
 }
 
+test "the audit looks at every laptop" {
+  var world = ann_and_bob()
+  _ = world.play([:sync("ann", "bob"), :laptop("cat")])
+  expect world.audit() == [Breach.disagreement, :lost_edit]
+
+  _ = world.settle()
+  expect world.audit().is_empty()
+}
+
 test "a step that can't happen is refused" {
   var world = ann_and_bob()
   _ = world.run(:crash("bob"))
