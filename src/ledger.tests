@@ -1,37 +1,92 @@
-fn Ledger.audit(self, disk: Snapshot) -> List<Breach> { @breaches(disk, disk) }
+fn ledger_of(laptops: [Str]) -> Ledger {
+  var ledger = Ledger()
+  for laptop in laptops { ledger.set_up(laptop) }
+  ledger
+}
+
+// Makes an edit on a laptop's disk, and records it.
+fn Ledger.make(edit self, laptop: Str, edit disk: Disk, mark: u64) -> Change {
+  change = disk.set("theme", "dark", mark, 0)
+  @set(laptop, "theme", "dark", change)
+  change
+}
+
+fn Ledger.audit(self, laptop: Str, disk: Disk) -> List<Breach> {
+  @breaches(laptop, Snapshot(disk), Snapshot(disk))
+}
 
 test "the audit notices lost and invented edits, and laptops that disagree" {
-  var ann = Disk("ann"), ledger = Ledger {}
+  var ann = Disk("ann"), ledger = ledger_of(["ann", "bob"])
+  ledger.back_up("ann", "blank")
   change = ann.set("theme", "dark", 1, 0)
-  expect ledger.audit(Snapshot(ann)) == [Breach.invented_edit]
+  expect ledger.audit("ann", ann) == [Breach.invented_edit]
 
-  ledger.edits[change.tag] = change
-  expect ledger.audit(Snapshot(ann)).is_empty()
-  expect ledger.breaches(Snapshot(Disk("bob")), Snapshot(ann)) == [Breach.disagreement, :lost_edit]
+  ledger.set("ann", "theme", "dark", change)
+  expect ledger.audit("ann", ann).is_empty()
+  expect ledger.breaches("bob", Snapshot(Disk("bob")), Snapshot(ann))
+    == [Breach.disagreement, :lost_edit]
+  expect ledger.breaches("ann", Snapshot(ann), Snapshot { ..Snapshot(ann), winners: Map() })
+    == [Breach.disagreement]
 
-  ledger.wiped.add(change.tag)
-  expect ledger.audit(Snapshot(Disk("bob"))).is_empty()
+  ledger.restore("ann", "blank")
+  expect ledger.audit("bob", Disk("bob")).is_empty()
+}
+
+test "the audit goes by what the user asked for, whatever the node says that it saved" {
+  var ann = Disk("ann"), ledger = ledger_of(["ann"])
+  (key, value) = each(("theme", "light"), ("font", "dark"))
+  ledger.set("ann", "theme", "dark", ann.set(key, value, 1, 0))
+
+  expect ledger.audit("ann", ann) == [Breach.lost_edit, :invented_edit]
+}
+
+test "the audit notices an old edit that has been given a new stamp" {
+  var ann = Disk("ann"), restamped = Disk("ann"), ledger = ledger_of(["ann"])
+  expect restamped.keep(Change { ..ledger.make("ann", edit ann, 1), stamp: 9 })
+
+  expect ledger.audit("ann", restamped) == [Breach.lost_edit, :invented_edit]
+}
+
+test "an edit isn't forgotten because a node gives its tag to another" {
+  var ann = Disk("ann"), forgetful = Disk("ann"), ledger = ledger_of(["ann"])
+  _ = ledger.make("ann", edit ann, 1)
+  ledger.set("ann", "font", "12", forgetful.set("font", "12", 1, 0))
+
+  expect ledger.audit("ann", forgetful) == [Breach.lost_edit]
+}
+
+test "a wiped edit is excused only until a message or a backup brings it back" {
+  var ann = Disk("ann"), ledger = ledger_of(["ann"])
+  ledger.back_up("ann", "blank")
+  change = ledger.make("ann", edit ann, 1)
+  ledger.back_up("ann", "edited")
+  ledger.restore("ann", "blank")
+  expect ledger.wiped_edits() == [change]
+  expect ledger.audit("ann", ann) == [Breach.stray_edit]
+
+  if each(true, false) { ledger.deliver("ann", [change]) } else { ledger.restore("ann", "edited") }
+  expect ledger.wiped_edits().is_empty() and ledger.audit("ann", ann).is_empty()
+  expect ledger.audit("ann", Disk("ann")) == [Breach.lost_edit]
 }
 
 test "the audit accepts a fork only in a history that was copied" {
-  var ann = Disk("ann"), twin = Disk("ann"), ledger = Ledger {}
-  changes = [ann.set("theme", "dark", 1, 0), twin.set("theme", "light", 2, 0)]
-  ledger.edits = Map.of(changes, change => (change.tag, change))
-  expect ann.keep(changes[1])
-  expect ledger.audit(Snapshot(ann)) == [Breach.false_fork]
+  var ann = Disk("ann"), twin = Disk("ann"), ledger = ledger_of(["ann"])
+  _ = ledger.make("ann", edit ann, 1)
+  expect ann.keep(ledger.make("ann", edit twin, 2))
+  expect ledger.audit("ann", ann) == [Breach.false_fork]
 
   ledger.copied.add("ann")
-  expect ledger.audit(Snapshot(ann)).is_empty()
+  expect ledger.audit("ann", ann).is_empty()
 }
 
 test "the audit notices two changes with one label and number" {
-  var ann = Disk("ann"), bob = Disk("bob")
-  changes = [ann.set("theme", "dark", 1, 0), bob.set("theme", "light", 2, 0)]
-  ledger = Ledger { edits: Map.of(changes, change => (change.tag, change)) }
-  expect ann.keep(changes[1])
+  var ann = Disk("ann"), bob = Disk("bob"), ledger = ledger_of(["ann", "bob"])
+  _ = ledger.make("ann", edit ann, 1)
+  change = ledger.make("bob", edit bob, 2)
+  ledger.deliver("ann", [change])
+  expect ann.keep(change) and ledger.audit("ann", ann).is_empty()
 
   var disk = Snapshot(ann)
-  expect ledger.audit(disk).is_empty()
-  disk.labels[changes[1].tag] = Identity { origin: "ann" }
-  expect ledger.audit(disk) == [Breach.shared_label]
+  disk.labels[change.tag] = Identity { origin: "ann" }
+  expect ledger.breaches("ann", disk, disk) == [Breach.shared_label]
 }

@@ -18,7 +18,7 @@ pub fn details(world: World) -> Text {
     + section("Rescued edits", rescues)
     + section(
       "Edits wiped by a restore",
-      world.wiped_edits().map(change => words.edit_made(change)),
+      world.ledger.wiped_edits().map(change => words.edit_made(change)),
     )
     + section("Laptops", laptops)
     + section("Settings", words.settings(disk.settings.winners))
@@ -27,8 +27,8 @@ pub fn details(world: World) -> Text {
 pub fn totals(world: World) -> Text {
   history = if world.names().first() is some(name) { world.disk(name).history } else { History() }
   traffic = world.network.traffic
-  made = world.ledger.edits.size
-  wiped = world.wiped_edits().size
+  made = world.ledger.edit_count()
+  wiped = world.ledger.wiped_edits().size
   rescues = rescued(history).size
 
   "Edits: {made} made, {history.changes.size} kept, {wiped} wiped by a restore\n"

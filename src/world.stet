@@ -32,7 +32,7 @@ pub type News =
 pub type World {
   pub readonly now: Int = 0,
   pub readonly network: Network,
-  pub readonly ledger: Ledger = Ledger {},
+  pub readonly ledger: Ledger = Ledger(),
   machines: Map<Text, Machine> = Map(),
   backups: Map<Text, Disk> = Map(),
   marks: random.Rng,
@@ -58,17 +58,8 @@ pub fn World.disk(self, laptop: Str) -> read Disk {
 pub fn World.audit(self) -> List<Breach> {
   names = @names()
   peer = Snapshot(@disk(names.first() else return []))
-  found = names.flat_map(name => @ledger.breaches(Snapshot(@disk(name)), peer))
+  found = names.flat_map(name => @ledger.breaches(name, Snapshot(@disk(name)), peer))
   Breach.all.filter(breach => found.has(breach))
-}
-
-// The edits that no laptop holds any more.
-pub fn World.wiped_edits(self) -> List<Change> {
-  @ledger.edits.values().filter(change => not @is_held(change.tag))
-}
-
-fn World.is_held(self, tag: Tag) -> Bool {
-  @machines.any((name, _) => @disk(name).history.changes.has(tag))
 }
 
 // Takes a step, which lasts one tick unless it's a wait, and delivers the messages that fall due.
@@ -101,16 +92,23 @@ pub fn World.settle(edit self) -> List<Event> {
 
 fn World.apply(edit self, step: Step) {
   match step {
-    :laptop(name) => @add_laptop(name, Disk(name))
+    :laptop(name) => {
+      @add_laptop(name, Disk(name))
+      @ledger.set_up(name)
+    }
     :set(laptop, key, value) => @set(laptop, key, value)
     :sync(laptop, peer) => {
       @check_link(laptop, peer)
       @call(laptop, peer)
     }
-    :backup(laptop, backup) => @backups[backup] = @copy_disk(laptop)
+    :backup(laptop, backup) => {
+      @backups[backup] = @copy_disk(laptop)
+      @ledger.back_up(laptop, backup)
+    }
     :restore(laptop, backup) => @restore(laptop, backup)
     :clone(laptop, name) => {
       @add_laptop(name, @copy_disk(laptop))
+      @ledger.clone(laptop, name)
       @ledger.copied.add(@disk(name).identity().origin)
     }
     :crash(laptop) => {
@@ -174,9 +172,8 @@ fn World.restore(edit self, laptop: Str, backup: Str) {
   @check_laptop(laptop)
   saved = @backups.get(backup) else fail Mistake.no_backup(backup)
   @ledger.copied.add(saved.identity().origin)
-  erased = @disk(laptop).history.changes.keys().filter(tag => not saved.history.changes.has(tag))
   @boot(laptop, saved)
-  @ledger.wiped.extend(erased.filter(tag => not @is_held(tag)))
+  @ledger.restore(laptop, backup)
 }
 
 fn World.set(edit self, laptop: Str, key: Str, value: Str) {
@@ -184,7 +181,7 @@ fn World.set(edit self, laptop: Str, key: Str, value: Str) {
   :running(node) = edit @machines[laptop] else fail Mistake.is_off(laptop)
   identity = node.disk.identity()
   change = node.set(key, value, @now)
-  @ledger.edits[change.tag] = change
+  @ledger.set(laptop, key, value, change)
   @tell_if_renamed(laptop, identity)
   @tell(laptop, :saved(change))
 }
@@ -214,6 +211,7 @@ fn World.deliver(edit self, packet: Packet) {
   :running(node) = edit @machines[laptop] else return @tell(laptop, :missed_message(packet.from))
   identity = node.disk.identity()
   receipt = node.receive(packet.message)
+  if packet.message is :answer(_, changes) | :delivery(changes) { @ledger.deliver(laptop, changes) }
 
   @events.append(news_of(receipt, node.disk, packet.from).map(news => Event { laptop, news }))
   @tell_if_renamed(laptop, identity)
