@@ -4,25 +4,32 @@ import bitset { BitSet }
 import ./change { Change, Identity, Point, Tag }
 import ./disk { Disk }
 
-// What a user asked for, and the change that the node says it saved.
-data Edit { key: Text, value: Text, saved: Change }
+// Like a Point, but it names an edit by its position in the ledger, and not by a node's tag.
+type Place = start(laptop: Text) | after(Size)
+
+// What a user asked for, where it belongs, and the change that the node says it saved.
+data Edit { key: Text, value: Text, follows: Place, saved: Change }
 
 // What a disk should have on it.
 data Contents {
   held: BitSet = BitSet(),  // Positions in the ledger's edits.
+  head: Place,              // Just after the last edit that was made on it.
 }
 
 pub type Ledger {
   edits: List<Edit> = [],
   positions: Map<Tag, Size> = Map(),
+  followers: Map<Place, List<Size>> = Map(),
   laptops: Map<Text, Contents> = Map(),
   backups: Map<Text, Contents> = Map(),
-  pub copied: Set<Text> = Set(),  // The origins whose disks were restored or cloned.
+  has_false_report: Bool = false,
 }
 
 pub fn Ledger.new() -> Ledger { Ledger {} }
 
-pub fn Ledger.set_up(edit self, laptop: Str) { @laptops[laptop] = Contents {} }
+pub fn Ledger.set_up(edit self, laptop: Str) {
+  @laptops[laptop] = Contents { head: :start(laptop) }
+}
 
 pub fn Ledger.clone(edit self, laptop: Str, name: Str) { @laptops[name] = @laptops[laptop] }
 
@@ -31,9 +38,22 @@ pub fn Ledger.back_up(edit self, laptop: Str, backup: Str) { @backups[backup] = 
 pub fn Ledger.restore(edit self, laptop: Str, backup: Str) { @laptops[laptop] = @backups[backup] }
 
 pub fn Ledger.set(edit self, laptop: Str, key: Str, value: Str, saved: Change) {
-  @laptops[laptop].held.add(@edits.size)
-  @positions[saved.tag] = @edits.size
-  @edits.push(Edit { key, value, saved })
+  // It goes on past the edits that it has from another copy of its disk, as far as any fork.
+  var follows = @laptops[laptop].head
+  while @held_followers(laptop, follows) is [next] { follows = :after(next) }
+
+  at = @edits.size
+  @edits.push(Edit { key, value, follows, saved })
+  @positions[saved.tag] = at
+  @followers.get_or_insert(follows, []).push(at)
+  @laptops[laptop].held.add(at)
+  @laptops[laptop].head = :after(at)
+}
+
+fn Ledger.held_followers(self, laptop: Str, place: Place) -> List<Size> {
+  held = @laptops[laptop].held
+  followers = @followers.get(place) else return []
+  followers.filter(at => held.has(at))
 }
 
 // A running laptop should keep each edit that reaches it, if it has the one before.
@@ -41,11 +61,27 @@ pub fn Ledger.deliver(edit self, laptop: Str, changes: [Change]) {
   edit held = @laptops[laptop].held
   for change in changes {
     at = @positions.get(change.tag) else continue
-    if held.has(at) { continue }
-    has_gap = @edits[at].saved.follows is :after(tag)
-      and not (@positions.get(tag) is some(before) and held.has(before))
-    if not has_gap { held.add(at) }
+    if @edits[at].follows is :after(before) and not held.has(before) { continue }
+    held.add(at)
   }
+}
+
+// A fork is judged as it's reported, since a restore may wipe it before the end.
+pub fn Ledger.report_fork(edit self, laptop: Str, point: Point) {
+  if not @is_fork(laptop, point) { @has_false_report = true }
+}
+
+fn Ledger.is_fork(self, laptop: Str, point: Point) -> Bool {
+  place: Place = match point {
+    :start(origin) => :start(origin)
+    :after(tag) => :after(@positions.get(tag) else return false)
+  }
+
+  @held_followers(laptop, place).size > 1
+}
+
+fn Ledger.fork_count(self, laptop: Str) -> Int {
+  @followers.count((place, _) => @held_followers(laptop, place).size > 1)
 }
 
 pub fn Ledger.edit_count(self) -> Size { @edits.size }
@@ -84,12 +120,14 @@ pub table Breach | message: Str {
   invented_edit  | "a change was kept that no user made"
   stray_edit     | "a laptop has an edit that was wiped from it, or never reached it"
   false_fork     | "a fork was found with no restore or clone behind it"
+  missed_fork    | "a number was used twice, and no fork was found"
   shared_label   | "two changes have the same identity and number"
 }
 
 // Audits the disk of a laptop that has met all the others, beside that of one peer.
 pub fn Ledger.breaches(self, laptop: Str, disk: Snapshot, peer: Snapshot) -> List<Breach> {
   held = @laptops[laptop].held
+  true_forks = disk.forks.count(fork => @is_fork(laptop, fork))
   Breach.all.filter(breach => match breach {
     :disagreement => disk.labels != peer.labels or disk.winners != peer.winners
     :lost_edit => @kept().list().any(at => not @edits[at].is_on(disk))
@@ -98,10 +136,8 @@ pub fn Ledger.breaches(self, laptop: Str, disk: Snapshot, peer: Snapshot) -> Lis
     })
     :stray_edit =>
       disk.changes.any((tag, _) => @positions.get(tag) is some(at) and not held.has(at))
-    :false_fork => disk.forks.any(fork => not @copied.has(match fork {
-      :start(origin) => origin
-      :after(tag) => disk.labels[tag].origin
-    }))
+    :false_fork => @has_false_report or true_forks < disk.forks.size
+    :missed_fork => true_forks < @fork_count(laptop)
     :shared_label => {
       Set.of(disk.labels.map((tag, label) => (label, tag.number))).size != disk.changes.size
     }

@@ -69,14 +69,57 @@ test "a wiped edit is excused only until a message or a backup brings it back" {
   expect ledger.audit("ann", Disk("ann")) == [Breach.lost_edit]
 }
 
-test "the audit accepts a fork only in a history that was copied" {
+test "the audit accepts a fork only between copies of a disk" {
   var ann = Disk("ann"), twin = Disk("ann"), ledger = ledger_of(["ann"])
+  was_cloned = each(false, true)
+  if was_cloned { ledger.clone("ann", "twin") }
   _ = ledger.make("ann", edit ann, 1)
-  expect ann.keep(ledger.make("ann", edit twin, 2))
-  expect ledger.audit("ann", ann) == [Breach.false_fork]
+  rival = ledger.make(if was_cloned { "twin" } else { "ann" }, edit twin, 2)
+  ledger.deliver("ann", [rival])
 
-  ledger.copied.add("ann")
-  expect ledger.audit("ann", ann).is_empty()
+  expect ann.keep(rival)
+  expect ledger.audit("ann", ann) == if was_cloned { [] } else { [Breach.false_fork] }
+}
+
+test "an earlier restore or clone doesn't excuse a fork between one laptop's own edits" {
+  var ann = Disk("ann"), restarted = Disk("ann"), ledger = ledger_of(["ann"])
+  ledger.clone("ann", "twin")
+  ledger.back_up("ann", "blank")
+  ledger.restore("ann", "blank")
+  _ = ledger.make("ann", edit ann, 1)
+
+  expect ann.keep(ledger.make("ann", edit restarted, 2))
+  expect ledger.audit("ann", ann) == [Breach.false_fork]
+}
+
+test "a clone that has caught up isn't excused a fork" {
+  var ann = Disk("ann"), twin = Disk("ann"), ledger = ledger_of(["ann"])
+  ledger.clone("ann", "twin")
+  first = ledger.make("ann", edit ann, 1)
+  ledger.deliver("twin", [first])
+  _ = ledger.make("twin", edit twin, 2)
+
+  expect twin.keep(first)
+  expect ledger.audit("twin", twin) == [Breach.false_fork]
+}
+
+test "the audit notices a false fork that was reported, and is on no disk" {
+  var ledger = ledger_of(["ann"])
+  ledger.report_fork("ann", :start("ann"))
+
+  expect ledger.audit("ann", Disk("ann")) == [Breach.false_fork]
+}
+
+test "the audit notices a fork that wasn't found" {
+  var ann = Disk("ann"), twin = Disk("ann"), ledger = ledger_of(["ann"])
+  ledger.clone("ann", "twin")
+  _ = ledger.make("ann", edit ann, 1)
+  rival = ledger.make("twin", edit twin, 2)
+  ledger.deliver("ann", [rival])
+  expect ann.keep(rival)
+
+  disk = Snapshot { ..Snapshot(ann), forks: [] }
+  expect ledger.breaches("ann", disk, disk) == [Breach.missed_fork]
 }
 
 test "the audit notices two changes with one label and number" {

@@ -109,7 +109,6 @@ fn World.apply(edit self, step: Step) {
     :clone(laptop, name) => {
       @add_laptop(name, @copy_disk(laptop))
       @ledger.clone(laptop, name)
-      @ledger.copied.add(@disk(name).identity().origin)
     }
     :crash(laptop) => {
       @check_laptop(laptop)
@@ -171,7 +170,6 @@ fn World.boot(edit self, laptop: Str, take disk: Disk) {
 fn World.restore(edit self, laptop: Str, backup: Str) {
   @check_laptop(laptop)
   saved = @backups.get(backup) else fail Mistake.no_backup(backup)
-  @ledger.copied.add(saved.identity().origin)
   @boot(laptop, saved)
   @ledger.restore(laptop, backup)
 }
@@ -212,6 +210,7 @@ fn World.deliver(edit self, packet: Packet) {
   identity = node.disk.identity()
   receipt = node.receive(packet.message)
   if packet.message is :answer(_, changes) | :delivery(changes) { @ledger.deliver(laptop, changes) }
+  for point in receipt.forks { @ledger.report_fork(laptop, point) }
 
   @events.append(news_of(receipt, node.disk, packet.from).map(news => Event { laptop, news }))
   @tell_if_renamed(laptop, identity)
