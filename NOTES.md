@@ -31,6 +31,8 @@
 - A restored or cloned laptop that catches up before it edits keeps its identity, and goes on from
   the last number. Two copies can share an identity until they really use the same number.
 - A laptop that learns of a fork, and is on none of its branches, starts another with its next edit.
+- An identity is printed with the first six digits of a mark, so the simulator draws again if those
+  have been used. Only after 16,777,216 boots does it use them a second time.
 - A fork that gains a branch is reported again, and counted once.
 - A late message is ignored as far as its changes follow ones that a restore has since removed. The
   next meeting brings them again.

@@ -116,3 +116,14 @@ test "a second restore from one backup adds a third branch to the same fork" wit
     expect output.contains("Forks: 1 found\nRescued edits: 3\n")
   })
 }
+
+test "two branches get different names, under a seed whose first two marks start alike"
+    with scenarios {
+  with_tool(() => {
+    steps = "laptop ann\nclone ann twin\nset ann font 12\nset twin font 14"
+    output = run_command("run - --seed 20395320", input: steps).stdout
+
+    expect output.contains("ann is ann@1.f79690\n    twin is ann@1.")
+    expect not output.contains("twin is ann@1.f79690")
+  })
+}

@@ -1,12 +1,13 @@
 // How identities, changes and events are written for the user.
 import ./change { Change, Identity, Point, last_number }
+import ./marks { prefix, prefix_digits }
 import ./world { Event }
 
 // As in ann@2.9f3a10: the branch of ann's history that starts at change 2, in the session whose
 // mark starts with 9f3a10.
 pub fn identity(identity: Identity) -> Text {
   first = identity.branch else return identity.origin
-  "{identity.origin}@{first.number}.{first.session.mark.hex(16)[..6]}"
+  "{identity.origin}@{first.number}.{prefix(first.session.mark).hex(prefix_digits)}"
 }
 
 pub fn numbered(label: Identity, number: Int) -> Text { "{identity(label)}#{number}" }

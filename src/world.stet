@@ -4,6 +4,7 @@ import random
 import ./change { Change, Identity, Point, Tag }
 import ./disk { Disk }
 import ./ledger { Breach, Ledger, Snapshot }
+import ./marks { Marks }
 import ./network { Network, Packet }
 import ./node { Node, Receipt }
 import ./step { Step }
@@ -35,12 +36,12 @@ pub type World {
   pub readonly ledger: Ledger = Ledger(),
   machines: Map<Text, Machine> = Map(),
   backups: Map<Text, Disk> = Map(),
-  marks: random.Rng,
+  marks: Marks,
   events: List<Event> = [],  // Those of the step that's being taken.
 }
 
 pub fn World.new(seed: u64) -> World {
-  World { network: Network(random.stream(seed, 1)), marks: random.stream(seed, 2) }
+  World { network: Network(random.stream(seed, 1)), marks: Marks(random.stream(seed, 2)) }
 }
 
 pub fn World.names(self) -> List<Text> { @machines.keys() }
@@ -164,7 +165,7 @@ fn World.add_laptop(edit self, name: Str, take disk: Disk) {
 }
 
 fn World.boot(edit self, laptop: Str, take disk: Disk) {
-  @machines[laptop] = :running(Node.boot(disk, @marks.next()))
+  @machines[laptop] = :running(Node.boot(disk, @marks.draw()))
 }
 
 fn World.restore(edit self, laptop: Str, backup: Str) {
