@@ -1,0 +1,256 @@
+// A slow, plain model of a whole run, which writes all that the program should print. It has no
+// sessions, tags, stamps or stored labels, and calls none of the program's code. It draws the same
+// random numbers in the same order, so that its links fail in the same way.
+import random
+import ./network { Faults, Traffic }
+import ./step { Step }
+
+// An edit is known by its position in time. A line lists the edits from an origin's start.
+data Line { origin: Text, edits: List<Int> = [] }
+data Edit { line: Line, mark: Text, key: Text, value: Text, known: Set<Int> }
+data Drive { own: Line, heard: Set<Int> = Set() }
+data Laptop { disk: Drive, mark: Text, is_on: Bool = true }
+
+type Turn = hello | answer | delivery
+data Letter { from: Text, to: Text, turn: Turn, heard: Set<Int>, edits: List<Int> = [] }
+
+type Model {
+  link_rng: random.Rng,
+  mark_rng: random.Rng,
+  marks: Set<Text> = Set(),
+  edits: List<Edit> = [],
+  laptops: Map<Text, Laptop> = Map(),
+  backups: Map<Text, Drive> = Map(),
+  now: Int = 0,
+  faults: Faults = Faults {},
+  cuts: List<(Text, Text)> = [],
+  post: List<(Int, Letter)> = [],  // With the time that each is due.
+  traffic: Traffic = Traffic {},
+  news: List<Text> = [],
+}
+
+// The lines that each step prints, then those of the last meetings, and the report's.
+pub data Told { timeline: List<List<Text>>, sections: Map<Text, List<Text>>, totals: Text }
+
+pub fn play(steps: [Step], seed: u64) -> Told {
+  var model = Model { link_rng: random.stream(seed, 1), mark_rng: random.stream(seed, 2) }
+  var timeline = List<List<Text>>()
+  for step in steps {
+    model.apply(step)
+    for _ in 0..if step is :wait(ticks) { Int(ticks) } else { 1 } { model.tick() }
+    timeline.push(replace(edit model.news, []))
+  }
+
+  model.settle()
+  timeline.push(model.news)
+  model.report(timeline)
+}
+
+fn Line.before_last(self) -> Line { Line { origin: @origin, edits: @edits[..@edits.size - 1] } }
+
+fn Model.next_edits(self, line: Line, heard: Set<Int>) -> List<Int> {
+  heard.keys().filter(at => {
+    next = @edits[at].line
+    next.edits.size == line.edits.size + 1 and next.before_last() == line
+  })
+}
+
+fn Model.starts_branch(self, at: Int, heard: Set<Int>) -> Bool {
+  @next_edits(@edits[at].line.before_last(), heard).size > 1
+}
+
+fn Model.identity(self, line: Line, heard: Set<Int>) -> Text {
+  at = line.edits.last_where(each => @starts_branch(each, heard)) else return line.origin
+  "{line.origin}@{@edits[at].line.edits.size}.{@edits[at].mark}"
+}
+
+// Its laptop didn't know of the last fork that it's past. One that it did know of still counts as
+// the last, even if the other branch has since been wiped.
+fn Model.is_rescued(self, at: Int, heard: Set<Int>) -> Bool {
+  made = @edits[at]
+  last = made.line.edits.last_where(
+    each => @starts_branch(each, heard) or @starts_branch(each, made.known)
+  )
+  last is some(first) and not @starts_branch(first, made.known)
+}
+
+fn Model.numbered(self, line: Line, heard: Set<Int>) -> Text {
+  "{@identity(line, heard)}#{line.edits.size}"
+}
+
+fn Model.as_made(self, at: Int) -> Text {
+  made = @edits[at]
+  "{@numbered(made.line, made.known)} ({made.key} = {made.value})"
+}
+
+fn Model.rescues(self, among: [Int], heard: Set<Int>) -> List<Text> {
+  among
+    .filter(at => @is_rescued(at, heard))
+    .map(at => { "{@as_made(at)} as {@numbered(@edits[at].line, heard)}" })
+}
+
+// The forks at which these edits start a branch.
+fn Model.forks(self, among: [Int], heard: Set<Int>) -> List<Text> {
+  firsts = among.filter(at => @starts_branch(at, heard))
+  Set.of(firsts.map(at => @edits[at].line.before_last())).map(trunk => {
+    branches = @next_edits(trunk, heard).map(at => @identity(@edits[at].line, heard))
+    place = if trunk.edits.is_empty() {
+      "before {trunk.origin}'s first change"
+    } else {
+      "after {@numbered(trunk, heard)}"
+    }
+
+    "{place}, into {branches.sorted().join(" and ")}"
+  })
+}
+
+// The latest edit in real time wins.
+fn Model.settings(self, heard: Set<Int>) -> List<Text> {
+  var values = Map<Text, Text>()
+  for at in heard.keys().sorted() { values[@edits[at].key] = @edits[at].value }
+  values.keys().sorted().map(key => "{key} = {values[key]}")
+}
+
+fn Model.identity_of(self, name: Str) -> Text {
+  @identity(@laptops[name].disk.own, @laptops[name].disk.heard)
+}
+
+fn Model.apply(edit self, step: Step) {
+  match step {
+    :laptop(name) => @boot(name, Drive { own: Line { origin: name } })
+    :set(name, key, value) => @set(name, key, value)
+    :sync(name, peer) => @call(name, peer)
+    :backup(name, backup) => @backups[backup] = @laptops[name].disk
+    :restore(name, backup) => @boot(name, @backups[backup])
+    :clone(name, twin) => @boot(twin, @laptops[name].disk)
+    :crash(name) => @laptops[name].is_on = false
+    :restart(name) => @boot(name, @laptops[name].disk)
+    :cut(name, peer) => @cuts.append([(name, peer), (peer, name)])
+    :mend(name, peer) =>
+      @cuts.retain(((a, b)) => not (a == name and b == peer or a == peer and b == name))
+    :links(faults) => @faults = faults
+    :wait(_) => {}
+    :show(name) => {
+      settings = @settings(@laptops[name].disk.heard)
+      shown = if settings.is_empty() { "no settings" } else { settings.join(", ") }
+      @news.push("{name} is {@identity_of(name)}, with {shown}")
+    }
+  }
+}
+
+fn Model.boot(edit self, name: Str, take disk: Drive) {
+  mark: Text = @mark_rng.next().hex(16)[..6]
+  if @marks.add(mark) { @laptops[name] = Laptop { disk, mark } } else { @boot(name, disk) }
+}
+
+fn Model.set(edit self, name: Str, key: Str, value: Str) {
+  was = @identity_of(name)
+  disk = copy @laptops[name].disk
+
+  // The longest line that goes on from the laptop's own, and takes no side in a fork.
+  onward = disk.heard.map(at => copy @edits[at].line).filter(each => {
+    each.origin == disk.own.origin
+      and each.edits.first_items(disk.own.edits.size) == disk.own.edits
+      and not each.edits[disk.own.edits.size..].any(at => @starts_branch(at, disk.heard))
+  })
+
+  var line = copy onward.max_by(each => each.edits.size) else disk.own
+  line.edits.push(@edits.size)
+  known = disk.heard.union(Set.of([Int(@edits.size)]))
+  @edits.push(Edit { line, mark: @laptops[name].mark, key, value, known })
+  @laptops[name].disk = Drive { own: line, heard: known }
+  @news.push("{name} saves {@numbered(line, known)}")
+  @tell_if_renamed(name, was)
+}
+
+fn Model.tell_if_renamed(edit self, name: Str, was: Str) {
+  identity = @identity_of(name)
+  if identity != was { @news.push("{name} takes the new identity {identity}") }
+}
+
+fn Model.call(edit self, from: Str, to: Str) {
+  @send(Letter { from, to, turn: :hello, heard: @laptops[from].disk.heard })
+}
+
+fn Model.send(edit self, letter: Letter) {
+  @traffic.sent += 1
+  if @cuts.has((letter.from, letter.to)) or @link_rng.below(100) < @faults.loss {
+    @traffic.lost += 1
+    return @news.push("{letter.from} sends {letter.to} a message that's lost")
+  }
+
+  repeats = if @link_rng.below(100) < @faults.repeat { 1 } else { 0 }
+  @traffic.repeated += repeats
+  for _ in 0..=repeats {
+    @post.push((@now + @link_rng.between(0, @faults.delay), letter))
+  }
+}
+
+fn Model.tick(edit self) {
+  while @post.find_where(((due, _)) => due == @now) is some(at) { @receive(@post.remove(at).1) }
+  @now += 1
+}
+
+fn Model.receive(edit self, letter: Letter) {
+  name = letter.to
+  if not @laptops[name].is_on {
+    return @news.push("{name} is off, and misses a message from {letter.from}")
+  }
+
+  was = @identity_of(name)
+  had = copy @laptops[name].disk.heard
+  added = letter.edits.filter(at => {
+    not had.has(at) and @edits[at].line.edits.all(each => had.has(each) or letter.edits.has(each))
+  })
+
+  heard = had.union(Set.of(added))
+  @laptops[name].disk.heard = heard
+  if not added.is_empty() {
+    @news.push("{name} gets {added.size.with_noun("change")} from {letter.from}")
+  }
+
+  for fork in @forks(added, heard) { @news.push("{name} finds a fork {fork}") }
+  for rescue in @rescues(added, heard) { @news.push("{name} rescues {rescue}") }
+  @tell_if_renamed(name, was)
+
+  edits = heard.difference(letter.heard).keys()
+  if letter.turn == :hello {
+    @send(Letter { from: name, to: letter.from, turn: :answer, heard, edits })
+  } else if letter.turn == :answer and not edits.is_empty() {
+    @send(Letter { from: name, to: letter.from, turn: :delivery, heard, edits })
+  }
+}
+
+fn Model.settle(edit self) {
+  names = @laptops.keys()
+  (@faults, @cuts) = (Faults {}, [])
+  for name in names {
+    if not @laptops[name].is_on { @apply(:restart(name)) }
+  }
+
+  while not @post.is_empty() { @tick() }
+  for peer in names + names {
+    if peer != names[0] { @call(names[0], peer) }
+    @tick()
+  }
+}
+
+fn Model.report(self, timeline: [List<Text>]) -> Told {
+  kept = Set.of(@laptops.values().flat_map(laptop => laptop.disk.heard.keys()))
+  wiped = List.filled_by(@edits.size, at => Int(at)).filter(at => not kept.has(at))
+  forks = @forks(kept.keys(), kept)
+  rescues = @rescues(kept.keys(), kept)
+
+  var sections = Map<Text, List<Text>>()
+  sections["Forks"] = forks
+  sections["Rescued edits"] = rescues
+  sections["Edits wiped by a restore"] = wiped.map(at => @as_made(at))
+  sections["Laptops"] = @laptops.map((name, each) => "{name} is {@identity(each.disk.own, kept)}")
+  sections["Settings"] = @settings(kept)
+  sections.retain((_, lines) => not lines.is_empty())
+
+  totals = "Edits: {@edits.size} made, {kept.size} kept, {wiped.size} wiped by a restore\n"
+    + "Forks: {forks.size} found\nRescued edits: {rescues.size}\n"
+    + "Messages: {@traffic.sent} sent, {@traffic.lost} lost, {@traffic.repeated} repeated\n"
+  Told { timeline, sections, totals }
+}

@@ -1,0 +1,140 @@
+import random
+import ./model
+import ./network { Faults }
+import ./step { Step }
+import ./story { Mix }
+
+// A heading, and the lines under it. Those are sorted, since the model doesn't give their order.
+data Entry { heading: Text, lines: List<Text> = [] }
+
+fn entries_of(output: Str) -> List<Entry> {
+  var entries = List<Entry>()
+  for line in output.lines() {
+    if line.strip_prefix("    ") is some(news) {
+      entries[entries.size - 1].lines.push(news)
+    } else if not line.is_empty() {
+      entries.push(Entry { heading: line })
+    }
+  }
+
+  for edit entry in entries { entry.lines.sort() }
+  entries
+}
+
+// Returns the output, after comparing all of it with the model's.
+fn checked_run(steps: [Step], seed: u64) -> Text {
+  told = model.play(steps, seed)
+  var headings = steps.map(step => script.format(step))
+  headings.push("(the links are mended, and all the laptops meet)")
+  headings.append(told.sections.keys())
+  bodies = told.timeline + told.sections.values()
+  expected = List.filled_by(headings.size, at => Entry {
+    heading: headings[at],
+    lines: bodies[at].sorted(),
+  }) + entries_of(told.totals)
+
+  outcome = run(steps.map(step => Line { number: 1, step }), seed, is_brief: false)
+  entries = entries_of(outcome.output)
+  for at, entry in expected { expect entries.get(at) == entry }
+  expect entries.size == expected.size and outcome.breaches.is_empty()
+  outcome.output
+}
+
+// Unlike a story, this restores any laptop from any backup, copies disks that are off, and changes
+// the links while messages are on their way.
+fn wild_steps(seed: u64) -> List<Step> {
+  var rng = random.new(seed), names: List<Text> = ["ann", "bob"], off = Set<Text>()
+  var steps: List<Step> = [:laptop("ann"), :laptop("bob"), :backup("ann", "0"), :backup("bob", "1")]
+  for time in 0..120 {
+    rng.shuffle(edit names)
+    (name, peer) = (copy names[0], copy names[1])
+    step: Step = match rng.below(26) {
+      0..=6 if not off.has(name) => :set(name, "key{rng.below(3)}", "{time}")
+      7..=13 if not off.has(name) => :sync(name, peer)
+      14 => :backup(name, "{rng.below(2)}")
+      15 | 16 => :restore(name, "{rng.below(2)}")
+      17 if names.size < 5 => if rng.below(4) == 0 {
+        :laptop("pc{time}")
+      } else {
+        :clone(name, "pc{time}")
+      }
+      18 => :crash(name)
+      19 => :cut(name, peer)
+      20 | 21 => :mend(name, peer)
+      22 => :links(Faults {
+        loss: rng.below(40),
+        repeat: rng.below(101),
+        delay: u32(rng.below(12)),
+      })
+      23 => :wait(u32(rng.below(6)))
+      24 => :show(name)
+      else => :restart(name)
+    }
+
+    match step {
+      :laptop(added) | :clone(_, added) => names.push(added)
+      :crash(_) => off.add(name)
+      :restart(_) | :restore(_, _) => off.swap_remove(name)
+      else => {}
+    }
+
+    steps.push(step)
+  }
+
+  steps
+}
+
+test "a run with every kind of step prints what the model does" (seed: u64) {
+  _ = checked_run(wild_steps(seed), seed)
+}
+
+test "a made-up story prints what the model does" (seed: u64) {
+  _ = checked_run(story.make_up(Mix { restores: 6, clones: 2 }, seed), seed)
+}
+
+test "the drawn runs reach every kind of news" {
+  output = List.filled_by(20, seed => checked_run(wild_steps(u64(seed)), u64(seed))).join("")
+  for news in [
+    "finds a fork before",
+    "finds a fork after ann@",
+    "rescues ann#",
+    "rescues ann@",
+    "takes the new identity",
+    "a message that's lost",
+    "misses a message",
+    "with no settings",
+    "Edits wiped by a restore",
+  ] {
+    expect output.contains(news)
+  }
+}
+
+// Drawn runs almost never get here. A late message gives bob one branch of a fork, and restores
+// wipe the other.
+test "an edit can outlive the fork that it was named after" {
+  text = """
+    laptop ann
+    laptop bob
+    clone ann early
+    set early font 1
+    set ann font 2
+    sync bob ann
+    backup bob monday
+    clone ann late
+    set late font 3
+    sync late bob
+    set ann font 4
+    sync ann late
+    set ann font 5
+    links loss 0 repeat 0 delay 100
+    sync bob ann
+    restore bob monday
+    wait 300
+    restore ann monday
+    restore late monday
+    """
+
+  expect checked_run(script.parse(text).map(line => copy line.step), 1).contains(
+    "font = 5\n\nEdits: 5 made, 4 kept, 1 wiped by a restore\nForks: 1 found\nRescued edits: 3\n"
+  )
+}
