@@ -59,6 +59,19 @@ test "the audit looks at every laptop" {
   expect world.audit().is_empty()
 }
 
+test "a false fork fails the audit, even after restores have wiped it" {
+  var world = World(1)
+  _ = world.play([:laptop("ann"), :laptop("bob"), :backup("bob", "blank")])
+  _ = world.play([:set("ann", "theme", "dark"), :sync("ann", "bob")])
+  world.boot("ann", Disk("ann"))  // As if a restart had lost its place.
+  expect fork_finders(world.play([:set("ann", "font", "12"), :sync("ann", "bob")]))
+    == ["ann", "bob"]
+
+  _ = world.play([:restore("ann", "blank"), :restore("bob", "blank")])
+  _ = world.settle()
+  expect world.audit() == [Breach.false_fork]
+}
+
 test "a step that can't happen is refused" {
   var world = ann_and_bob()
   _ = world.run(:crash("bob"))

@@ -24,6 +24,13 @@ expect_line '^Edits: 30 made'
 "$PROGRAM" random --brief --loss 0 --repeat 100 --delay 4294967295 > out
 expect_line '^Edits: 30 made'
 
+if [ -c /dev/full ]; then
+  code=0
+  "$PROGRAM" random > /dev/full 2> out || code=$?
+  [ "$code" -eq 3 ] || { echo "expected exit code 3 for lost output, but got $code"; exit 1; }
+  expect_line '^lapsync: output was lost'
+fi
+
 seed=0
 while [ "$seed" -lt 300 ]; do
   "$PROGRAM" random --brief --seed "$seed" --restores 10 --clones 3 --delay 10 > out
