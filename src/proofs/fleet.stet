@@ -149,6 +149,6 @@ pub proof fn every_namesake_is_rescued(fleet: Fleet, at: Size, a: Change, b: Cha
 
   history = fleet.nodes[at].disk.history
   names_agree(fleet.edits, history, a)
-  names_agree(fleet.edits, history, b)
+  names_agree(fleet.edits, history, b)  // Both are as truly named here as in the fleet's record.
   namesakes_are_rescued(history, a, b)
 }

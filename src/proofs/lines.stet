@@ -49,9 +49,6 @@ pub proof fn forks_stay(before: History, after: History, point: Point) {
   require before.is_within(after), before.is_fork(point)
 
   claim after.is_fork(point)
-
-  tags = before.followers[point]
-  prove after.holds(before.changes[tags[0]]) and after.holds(before.changes[tags[1]])
 }
 
 // A line has one origin, and uses each number once.

@@ -14,7 +14,6 @@ pub proof fn unknown_forks_rescue(maker: History, holder: History, change: Chang
   }
 
   last_branch_names(maker, :after(change.tag))
-  last_branch_names(holder, :after(change.tag))
 }
 
 // A change was made under its own origin, and under no branch but one that leads up to it.
