@@ -61,6 +61,7 @@ pub fn Ledger.deliver(edit self, laptop: Str, changes: [Change]) {
   edit held = @laptops[laptop].held
   for change in changes {
     at = @positions.get(change.tag) else continue
+    if held.has(at) { continue }
     if @edits[at].follows is :after(before) and not held.has(before) { continue }
     held.add(at)
   }
