@@ -28,7 +28,9 @@ pub type Fleet {
   claim every tag, _ in @edits.changes {
     @drawn_by.get(tag.session.mark) is some(at) and at < @nodes.size and @nodes[at].is_past(tag)
   }
-  // Only copies share an origin.
+  // Only copies share an origin, and a restart isn't a copy.
+  claim every method except [clone] { identical(@copied, old @copied) }
+  claim every method except [set_up, clone] { @nodes.size == old @nodes.size }
   claim every j in 0..@nodes.size {
     every i in 0..j {
       @nodes[i].origin() != @nodes[j].origin() or @copied.has(@nodes[j].origin())
@@ -90,6 +92,8 @@ pub fn Fleet.call(edit self, at: Size) {
 // Delivers one of the messages that have been sent, and returns the forks that are reported.
 pub fn Fleet.deliver(edit self, message: Size, to: Size) -> List<Point> {
   require message < @sent.size, to < @nodes.size
+
+  claim are_new_forks(result, (old @nodes)[to].disk.history, @nodes[to].disk.history)
 
   // Restarts and faulty links never make a node report a fork. That takes a restore or a clone.
   claim every point in result {
