@@ -11,6 +11,8 @@
   snapshot of a running machine would have to draw a new mark before it edits.
 - **Is an edit rescued if the fork that its laptop missed comes before one that it knew of?** No. It
   was made under the later branch's identity, which no other edit can be mistaken for, and keeps it.
+- **May a laptop's name look like a branch's, as `ann@2.b8b133` does?** It's allowed. The laptops
+  still tell the two apart, but the report would print them alike.
 - **Can a peer lie?** No. Links lose, repeat, delay and reorder messages, but don't alter them.
 
 ## Rules that must always hold

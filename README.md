@@ -76,16 +76,46 @@ These hold of each call that returns, for any history and any message.
   was and reports nothing. Its own edit never makes a new fork in its history.
 - Each branch of a fork is labeled after its own first change, and in one history an identity and a
   number name only one change.
+- A message gives a laptop a new identity exactly when it shows that the laptop's last edit is past
+  a fork, later than any that it knew it was past. That identity is its own branch's. Any other
+  laptop keeps the one that it had, and none is renamed by a message that reports no fork.
+- An edit goes on from its laptop's own branch, under the identity that the laptop had. If that
+  branch has since forked, the edit starts another.
+- An edit counts as rescued exactly when it's past a fork that comes after all those that its laptop
+  knew it was past. This too assumes that session marks don't repeat.
 - Laptops that hold the same changes show the same settings, and label those changes alike.
 
+These hold of a whole fleet after any steps (src/proofs/fleet.stet), where any message that was sent
+can reach any laptop any number of times. They assume that session marks don't repeat, and that
+each new laptop has a name of its own.
+- A fork is reported only in a history whose disk has been copied, so never in a fleet that only
+  restarts. Any two branches were started on different copies: a laptop doesn't fork from the edits
+  that it has made since its last restore.
+- Laptops and messages hold only edits that users made, just as they made them.
+- A meeting in which no message is lost leaves any two laptops with every change that either had.
+- If two different edits were made under one identity and number, each laptop that gets both counts
+  both as rescued.
+
+The proofs stop at the nodes. That fleet runs their real code, but it isn't the simulator. Of the
+command, it's proved only that the report picks out each of a history's forks and rescued edits
+once, and that the marks that are drawn start with different digits, until all of those are used.
+
 ## What's only tested
-- That a whole fleet with no restore or clone never forks, that it ends in agreement through faulty
-  links, and that no edit is lost but those that a restore wiped. Every run is also audited for
-  these, against the simulator's own record.
-- That the latest edit in real time wins, which is compared with a plain model.
-- Which edits count as rescued, the simulator, scripts and the report.
+- The simulator, and all that a run prints. On drawn runs with every kind of step and fault, each
+  line is compared with a plain model (src/model.tests), including the forks, identities, rescued
+  and wiped edits, and totals. Only the examples check the order of the lines under a heading.
+- That a fleet ends in agreement once its links are mended, that no edit is lost but those that a
+  restore wiped, and that the latest edit in real time wins. The model checks these too.
+- Scripts, made-up stories, exit codes and the audit.
+
+## What's checked as it runs
+Every run is audited for laptops that disagree, edits that were lost, invented or not wiped, false
+and missed forks, and shared labels. The audit's record comes from the steps and the messages that
+arrive, and not from the disks. It takes a node's word for a new edit's tag, identity and stamp. It
+doesn't judge which edits count as rescued, or which value wins.
 
 A node checks on every edit that its session and number are unused in its history, and panics if not.
 
+## Size
 The simulator keeps every laptop and backup in memory. With 16 laptops, 10,000 edits take under a
-second and 330 MB, and 100,000 take about 20 seconds and 4 GB.
+second and 330 MB, and 100,000 take about 11 seconds and 3 GB.
