@@ -127,3 +127,11 @@ test "two branches get different names, under a seed whose first two marks start
     expect not output.contains("twin is ann@1.f79690")
   })
 }
+
+test "a laptop can't be given the name of another's branch" with scenarios {
+  with_tool(() => {
+    steps = "laptop ann\nclone ann twin\nset ann font 12\nset twin font 14\nlaptop ann@1.6ba285"
+    expect run_command("run -", input: steps)
+      == refused("line 5: ann@1.6ba285 could be mistaken for a branch's identity")
+  })
+}
