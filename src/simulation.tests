@@ -1,4 +1,5 @@
 import random
+import ./change { Identity, Tag }
 import ./model
 import ./network { Faults }
 import ./step { Step }
@@ -137,4 +138,17 @@ test "an edit can outlive the fork that it was named after" {
   expect checked_run(script.parse(text).map(line => copy line.step), 1).contains(
     "font = 5\n\nEdits: 5 made, 4 kept, 1 wiped by a restore\nForks: 1 found\nRescued edits: 3\n"
   )
+}
+
+test "no name makes a new laptop's identity print like a branch's" (first: Tag) {
+  origin = each("ann", "ann@home", "@")
+  name = words.identity(Identity { origin, branch: first })
+  lines = script.parse("laptop {origin}\nlaptop {name}")
+
+  expect run(lines, 1, is_brief: true) fails BadLine { number: 2, .. }
+}
+
+test "any other name is allowed" {
+  name = each("ann@home", "ann@2", "ann@2.0", "ann@2.office", "ann@x.b8b133", "2.b8b133", "ann#2")
+  expect checked_run([:laptop(name)], 1).contains("{name} is {name}\n")
 }
