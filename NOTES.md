@@ -11,8 +11,6 @@
   snapshot of a running machine would have to draw a new mark before it edits.
 - **Is an edit rescued if the fork that its laptop missed comes before one that it knew of?** No. It
   was made under the later branch's identity, which no other edit can be mistaken for, and keeps it.
-- **May a laptop's name look like a branch's, as `ann@2.b8b133` does?** It's allowed. The laptops
-  still tell the two apart, but the report would print them alike.
 - **Can a peer lie?** No. Links lose, repeat, delay and reorder messages, but don't alter them.
 
 ## Rules that must always hold
@@ -35,6 +33,7 @@
 - A laptop that learns of a fork, and is on none of its branches, starts another with its next edit.
 - An identity is printed with the first six digits of a mark, so the simulator draws again if those
   have been used. Only after 16,777,216 boots does it use them a second time.
+- A laptop's name can't end as a branch's identity does, like `ann@2.b8b133`. `ann@home` is allowed.
 - A fork that gains a branch is reported again, and counted once.
 - A late message is ignored as far as its changes follow ones that a restore has since removed. The
   next meeting brings them again.

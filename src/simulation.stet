@@ -38,6 +38,7 @@ fn explain(mistake: Mistake) -> Text {
     :no_laptop(name) => "there's no laptop called {name}"
     :no_backup(name) => "there's no backup called {name}"
     :name_taken(name) => "there's already a laptop called {name}"
+    :branch_name(name) => "{name} could be mistaken for a branch's identity"
     :is_off(name) => "{name} has crashed, and needs a restart first"
     :own_peer(name) => "{name} has no link to itself"
   }

@@ -10,6 +10,15 @@ pub fn identity(identity: Identity) -> Text {
   "{identity.origin}@{first.number}.{prefix(first.session.mark).hex(prefix_digits)}"
 }
 
+// Whether a name ends as the identity of a branch does.
+pub fn looks_like_branch(name: Str) -> Bool {
+  (_, some(branch)) = name.cut_last('@') else return false
+  (number, some(digits)) = branch.cut('.') else return false
+  number.to_u64() is not none
+    and digits.size == prefix_digits
+    and digits.parse_digits(16) is not none
+}
+
 pub fn numbered(label: Identity, number: Int) -> Text { "{identity(label)}#{number}" }
 
 pub fn setting(change: Change) -> Text { "{change.key} = {change.value}" }

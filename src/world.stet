@@ -8,6 +8,7 @@ import ./marks { Marks }
 import ./network { Network, Packet }
 import ./node { Node, Receipt }
 import ./step { Step }
+import ./words
 
 type Machine = running(Node) | off(Disk)
 
@@ -15,6 +16,7 @@ pub type Mistake =
   | no_laptop(Text)
   | no_backup(Text)
   | name_taken(Text)
+  | branch_name(Text)
   | is_off(Text)
   | own_peer(Text)
 
@@ -161,6 +163,7 @@ fn World.remove_disk(edit self, laptop: Str) -> Disk {
 
 fn World.add_laptop(edit self, name: Str, take disk: Disk) {
   if @machines.has(name) { fail Mistake.name_taken(name) }
+  if words.looks_like_branch(name) { fail Mistake.branch_name(name) }
   @boot(name, disk)
 }
 
