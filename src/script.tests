@@ -44,3 +44,8 @@ test "a control character is refused" {
     reason: "it has a control character",
   }
 }
+
+test "lines that end in CR alone aren't run together" {
+  script = each("# a story\rlaptop ann\r", "set ann font 12\rset ann volume 3")
+  expect parse(script) fails BadLine { number: 1, reason: "it has a control character" }
+}
