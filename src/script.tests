@@ -49,3 +49,14 @@ test "lines that end in CR alone aren't run together" {
   script = each("# a story\rlaptop ann\r", "set ann font 12\rset ann volume 3")
   expect parse(script) fails BadLine { number: 1, reason: "it has a control character" }
 }
+
+test "no control character is let through anywhere, but for a tab or a line's ending" {
+  char = Char(u8(each(0..160)))
+  line = each("_wait 1", "wait_1", "wait 1_ ", "set ann font 1_2", "# a_story", " _ ")
+  if char is ' '..='~' | '\t' | '\n' { return }
+
+  expect parse("laptop ann\r\n{line.replace("_", "{char}")}\r\n") fails BadLine {
+    number: 2,
+    reason: "it has a control character",
+  }
+}
