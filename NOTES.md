@@ -41,5 +41,6 @@
   laptop off isn't counted among the lost.
 - A crash falls between a node's calls, and an edit is on disk before anything is sent.
 - A script with a mistake prints just the mistake and its line. Editing or starting a meeting on a
-  laptop that's off is a mistake, and so is a control character.
+  laptop that's off is a mistake, and so is a control character other than a tab, or a mark that
+  changes the text's direction, even in a comment. Lines end in LF or CR LF.
 - Runs of spaces in a value become one space.

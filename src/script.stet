@@ -26,13 +26,14 @@ const forms: List<Text> = [
 pub fn parse(script: Str) -> List<Line> {
   var lines = List<Line>()
   for index, line in script.lines() {
-    words = line.words().list()
-    if words.is_empty() or words[0].starts_with("#") { continue }
-
-    // The words are printed back, and someone else's script mustn't control the terminal.
-    if words.any(word => word.chars.any(char => char.is_unsafe_to_print())) {
+    // Someone else's script mustn't control the terminal when it's printed back. Comments count
+    // too, since steps could hide in one behind what an editor shows as a line break.
+    if line.chars.any(char => char != '\t' and char.is_unsafe_to_print()) {
       fail BadLine { number: index + 1, reason: "it has a control character" }
     }
+
+    words = line.words().list()
+    if words.is_empty() or words[0].starts_with("#") { continue }
 
     step = parse_step(words) else fail BadLine { number: index + 1, reason: advice(words[0]) }
     lines.push(Line { number: index + 1, step })
