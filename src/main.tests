@@ -135,3 +135,21 @@ test "a laptop can't be given the name of another's branch" with scenarios {
       == refused("line 5: ann@1.6ba285 could be mistaken for a branch's identity")
   })
 }
+
+test "a fork that was found is counted, even if restores then wipe it" with scenarios {
+  with_tool(() => {
+    steps = """
+      laptop ann
+      clone ann twin
+      set ann font 12
+      backup ann monday
+      set twin font 14
+      sync ann twin
+      restore ann monday
+      restore twin monday
+      """
+
+    totals = run_command("run - --brief", input: steps).stdout.lines()
+    expect totals[1] == "Forks: 1 found, 1 wiped by a restore"
+  })
+}
