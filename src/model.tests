@@ -27,6 +27,7 @@ type Model {
   post: List<(Int, Letter)> = [],  // With the time that each is due.
   traffic: Traffic = Traffic {},
   news: List<Text> = [],
+  found: Set<Line> = Set(),  // What leads up to each fork that has been in the news.
 }
 
 // The lines that each step prints, then those of the last meetings, and the report's.
@@ -89,10 +90,14 @@ fn Model.rescues(self, among: [Int], heard: Set<Int>) -> List<Text> {
     .map(at => { "{@as_made(at)} as {@numbered(@edits[at].line, heard)}" })
 }
 
-// The forks at which these edits start a branch.
-fn Model.forks(self, among: [Int], heard: Set<Int>) -> List<Text> {
+// The lines from which these edits start a branch.
+fn Model.trunks(self, among: [Int], heard: Set<Int>) -> Set<Line> {
   firsts = among.filter(at => @starts_branch(at, heard))
-  Set.of(firsts.map(at => @edits[at].line.before_last())).map(trunk => {
+  Set.of(firsts.map(at => @edits[at].line.before_last()))
+}
+
+fn Model.forks(self, among: [Int], heard: Set<Int>) -> List<Text> {
+  @trunks(among, heard).map(trunk => {
     branches = @next_edits(trunk, heard).map(at => @identity(@edits[at].line, heard))
     place = if trunk.edits.is_empty() {
       "before {trunk.origin}'s first change"
@@ -209,6 +214,7 @@ fn Model.receive(edit self, letter: Letter) {
     @news.push("{name} gets {added.size.with_noun("change")} from {letter.from}")
   }
 
+  @found.add_all(@trunks(added, heard))
   for fork in @forks(added, heard) { @news.push("{name} finds a fork {fork}") }
   for rescue in @rescues(added, heard) { @news.push("{name} rescues {rescue}") }
   @tell_if_renamed(name, was)
@@ -249,8 +255,10 @@ fn Model.report(self, timeline: [List<Text>]) -> Told {
   sections["Settings"] = @settings(kept)
   sections.retain((_, lines) => not lines.is_empty())
 
+  gone = @found.difference(@trunks(kept.keys(), kept))
+  aside = if gone.is_empty() { "" } else { ", {gone.size} wiped by a restore" }
   totals = "Edits: {@edits.size} made, {kept.size} kept, {wiped.size} wiped by a restore\n"
-    + "Forks: {forks.size} found\nRescued edits: {rescues.size}\n"
+    + "Forks: {@found.size} found{aside}\nRescued edits: {rescues.size}\n"
     + "Messages: {@traffic.sent} sent, {@traffic.lost} lost, {@traffic.repeated} repeated\n"
   Told { timeline, sections, totals }
 }

@@ -105,6 +105,7 @@ test "the drawn runs reach every kind of news" {
     "misses a message",
     "with no settings",
     "Edits wiped by a restore",
+    "found, 1 wiped by a restore",
   ] {
     expect output.contains(news)
   }
@@ -136,7 +137,8 @@ test "an edit can outlive the fork that it was named after" {
     """
 
   expect checked_run(script.parse(text).map(line => copy line.step), 1).contains(
-    "font = 5\n\nEdits: 5 made, 4 kept, 1 wiped by a restore\nForks: 1 found\nRescued edits: 3\n"
+    "font = 5\n\nEdits: 5 made, 4 kept, 1 wiped by a restore\n"
+      + "Forks: 2 found, 1 wiped by a restore\nRescued edits: 3\n"
   )
 }
 
