@@ -34,7 +34,8 @@
 - An identity is printed with the first six digits of a mark, so the simulator draws again if those
   have been used. Only after 16,777,216 boots does it use them a second time.
 - A laptop's name can't end as a branch's identity does, like `ann@2.b8b133`. `ann@home` is allowed.
-- A fork that gains a branch is reported again, and counted once.
+- A fork that gains a branch is reported again, and counted once. One that restores have since wiped
+  from every laptop still counts as found, and the total says how many of those there were.
 - A late message is ignored as far as its changes follow ones that a restore has since removed. The
   next meeting brings them again.
 - A cut stops messages as they're sent, and not those already on their way. A message that finds its

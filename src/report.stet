@@ -30,9 +30,11 @@ pub fn totals(world: World) -> Text {
   made = world.ledger.edit_count()
   wiped = world.ledger.wiped_edits().size
   rescues = rescued(history).size
+  wiped_forks = world.found_forks.count(point => not history.is_fork(point))
+  aside = if wiped_forks == 0 { "" } else { ", {wiped_forks} wiped by a restore" }
 
   "Edits: {made} made, {history.changes.size} kept, {wiped} wiped by a restore\n"
-    + "Forks: {history.forks().size} found\n"
+    + "Forks: {world.found_forks.size} found{aside}\n"
     + "Rescued edits: {rescues}\n"
     + "Messages: {traffic.sent} sent, {traffic.lost} lost, {traffic.repeated} repeated\n"
 }

@@ -36,6 +36,7 @@ pub type World {
   pub readonly now: Int = 0,
   pub readonly network: Network,
   pub readonly ledger: Ledger = Ledger(),
+  pub readonly found_forks: Set<Point> = Set(),  // Even those that are no longer on any disk.
   machines: Map<Text, Machine> = Map(),
   backups: Map<Text, Disk> = Map(),
   marks: Marks,
@@ -215,6 +216,7 @@ fn World.deliver(edit self, packet: Packet) {
   receipt = node.receive(packet.message)
   if packet.message is :answer(_, changes) | :delivery(changes) { @ledger.deliver(laptop, changes) }
   for point in receipt.forks { @ledger.report_fork(laptop, point) }
+  @found_forks.extend(receipt.forks)
 
   @events.append(news_of(receipt, node.disk, packet.from).map(news => Event { laptop, news }))
   @tell_if_renamed(laptop, identity)
