@@ -10,3 +10,7 @@ test "a story has as many of each event as was asked for" (seed: u64) {
   expect steps.count(step => step is :crash(_)) == 3
   expect steps.count(step => step is :cut(_, _)) == 2
 }
+
+test "the usual story mends the link that it cuts" {
+  expect make_up(Mix {}, 2).any(step => step is :mend(_, _))
+}
