@@ -14,3 +14,16 @@ test "a story has as many of each event as was asked for" (seed: u64) {
 test "the usual story mends the link that it cuts" {
   expect make_up(Mix {}, 2).any(step => step is :mend(_, _))
 }
+
+test "each cut takes down a link that's up, until it's mended" (seed: u64, cuts: u8, more: u8) {
+  var down = Set<List<Text>>(), outages = 0
+  for step in make_up(Mix { laptops: 2 + more % 4, cuts }, seed) {
+    if step is :cut(a, b) { expect down.add([a, b].sorted()) }
+    if step is :mend(a, b) {
+      expect down.swap_remove([a, b].sorted())
+      outages += 1
+    }
+  }
+
+  expect down.is_empty() and outages == cuts
+}
