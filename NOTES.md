@@ -40,6 +40,7 @@
   next meeting brings them again.
 - A cut stops messages as they're sent, and not those already on their way. A message that finds its
   laptop off isn't counted among the lost.
+- A made-up story cuts only links that are up, and mends each before it ends, the oldest cut first.
 - A crash falls between a node's calls, and an edit is on disk before anything is sent.
 - A script with a mistake prints just the mistake and its line. Editing or starting a meeting on a
   laptop that's off is a mistake, and so is a control character other than a tab, or a mark that

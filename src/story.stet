@@ -29,14 +29,15 @@ type Writer {
   rng: random.Rng,
   steps: List<Step> = [],
   laptops: List<Laptop> = [],
-  cuts: Deque<(Text, Text)> = Deque(),
+  cuts: Deque<(Text, Text)> = Deque(),  // The links that are down.
+  cuts_left: Int,
 }
 
 const names: List<Text> = ["ann", "bob", "cat", "dan", "eve", "fay", "gus", "hal"]
 const keys: List<Text> = ["brightness", "font", "key-repeat", "sleep-after", "volume", "zoom"]
 
 pub fn make_up(mix: Mix, seed: u64) -> List<Step> {
-  var writer = Writer { rng: random.new(seed) }
+  var writer = Writer { rng: random.new(seed), cuts_left: mix.cuts }
   writer.steps.push(:links(Faults { loss: mix.loss, repeat: mix.repeat, delay: mix.delay }))
   for _ in 0..mix.laptops { writer.add_laptop(none) }
 
@@ -80,13 +81,25 @@ fn Writer.add(edit self, kind: Kind) {
       @steps.push(:crash(name))
       @laptops[at].is_off = true
     }
-    :cut => {
-      peer = @peer_of(at)
-      @steps.push(:cut(name, peer))
-      @cuts.push_back((name, peer))
-    }
-    :mend => if @cuts.pop_front() is some((laptop, peer)) { @steps.push(:mend(laptop, peer)) }
+    // These come in any order, so one that can't happen trades places with the other.
+    :cut => if @cuts_left > 0 { @cut_or_mend(name, @peer_of(at)) } else { @mend() }
+    :mend => if @cuts.is_empty() { @cut_or_mend(name, @peer_of(at)) } else { @mend() }
   }
+}
+
+// Cuts this link, or mends one if it's already down.
+fn Writer.cut_or_mend(edit self, laptop: Str, peer: Str) {
+  is_down = @cuts.any(((a, b)) => a == laptop and b == peer or a == peer and b == laptop)
+  if is_down { return @mend() }
+
+  @steps.push(:cut(laptop, peer))
+  @cuts.push_back((laptop, peer))
+  @cuts_left -= 1
+}
+
+fn Writer.mend(edit self) {
+  (laptop, peer) = @cuts.pop_front() else panic("there are just two turns for each cut")
+  @steps.push(:mend(laptop, peer))
 }
 
 fn Writer.add_laptop(edit self, original: Text?) {
