@@ -18,9 +18,11 @@ expect_line '^Rescued edits: [1-9]'
 expect_line '^Edits: 10000 made, 10000 kept, 0 wiped'
 expect_line '^Forks: 0 found'
 
-# This takes a second or two, and would take minutes if its time grew with the square of the size.
-timeout 30 "$PROGRAM" random --brief --laptops 150000 --edits 1 > out
-expect_line '^Edits: 1 made'
+# Each takes a few seconds at most, and would take minutes if its time grew with the count's square.
+for count in laptops edits syncs restores clones crashes cuts; do
+  timeout 30 "$PROGRAM" random --brief --edits 1 "--$count" 120000 > out ||
+    { echo "--$count 120000 failed, or took too long"; exit 1; }
+done
 
 # The worst links that the options allow.
 "$PROGRAM" random --brief --loss 100 > out
