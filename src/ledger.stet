@@ -92,7 +92,8 @@ pub fn Ledger.wiped_edits(self) -> List<Change> {
   @kept().complement(@edits.size).list().map(at => @edits[at].saved)
 }
 
-fn Ledger.kept(self) -> BitSet {
+// The edits that some laptop should have. This visits every laptop, so an audit calls it once.
+pub fn Ledger.kept(self) -> BitSet {
   var kept = BitSet()
   for _, contents in @laptops { kept.add_all(contents.held) }
   kept
@@ -126,12 +127,18 @@ pub table Breach | message: Str {
 }
 
 // Audits the disk of a laptop that has met all the others, beside that of one peer.
-pub fn Ledger.breaches(self, laptop: Str, disk: Snapshot, peer: Snapshot) -> List<Breach> {
+pub fn Ledger.breaches(
+  self,
+  laptop: Str,
+  disk: Snapshot,
+  peer: Snapshot,
+  kept: BitSet,
+) -> List<Breach> {
   held = @laptops[laptop].held
   true_forks = disk.forks.count(fork => @is_fork(laptop, fork))
   Breach.all.filter(breach => match breach {
     :disagreement => disk.labels != peer.labels or disk.winners != peer.winners
-    :lost_edit => @kept().list().any(at => not @edits[at].is_on(disk))
+    :lost_edit => kept.list().any(at => not @edits[at].is_on(disk))
     :invented_edit => disk.changes.any((tag, _) => {
       not (@positions.get(tag) is some(at) and @edits[at].is_on(disk))
     })

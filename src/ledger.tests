@@ -12,7 +12,7 @@ fn Ledger.make(edit self, laptop: Str, edit disk: Disk, mark: u64) -> Change {
 }
 
 fn Ledger.audit(self, laptop: Str, disk: Disk) -> List<Breach> {
-  @breaches(laptop, Snapshot(disk), Snapshot(disk))
+  @breaches(laptop, Snapshot(disk), Snapshot(disk), @kept())
 }
 
 test "the audit notices lost and invented edits, and laptops that disagree" {
@@ -23,10 +23,10 @@ test "the audit notices lost and invented edits, and laptops that disagree" {
 
   ledger.set("ann", "theme", "dark", change)
   expect ledger.audit("ann", ann).is_empty()
-  expect ledger.breaches("bob", Snapshot(Disk("bob")), Snapshot(ann))
+  expect ledger.breaches("bob", Snapshot(Disk("bob")), Snapshot(ann), ledger.kept())
     == [Breach.disagreement, :lost_edit]
-  expect ledger.breaches("ann", Snapshot(ann), Snapshot { ..Snapshot(ann), winners: Map() })
-    == [Breach.disagreement]
+  unset = Snapshot { ..Snapshot(ann), winners: Map() }
+  expect ledger.breaches("ann", Snapshot(ann), unset, ledger.kept()) == [Breach.disagreement]
 
   ledger.restore("ann", "blank")
   expect ledger.audit("bob", Disk("bob")).is_empty()
@@ -119,7 +119,7 @@ test "the audit notices a fork that wasn't found" {
   expect ann.keep(rival)
 
   disk = Snapshot { ..Snapshot(ann), forks: [] }
-  expect ledger.breaches("ann", disk, disk) == [Breach.missed_fork]
+  expect ledger.breaches("ann", disk, disk, ledger.kept()) == [Breach.missed_fork]
 }
 
 test "the audit notices two changes with one label and number" {
@@ -131,5 +131,5 @@ test "the audit notices two changes with one label and number" {
 
   var disk = Snapshot(ann)
   disk.labels[change.tag] = Identity { origin: "ann" }
-  expect ledger.breaches("ann", disk, disk) == [Breach.shared_label]
+  expect ledger.breaches("ann", disk, disk, ledger.kept()) == [Breach.shared_label]
 }

@@ -62,7 +62,8 @@ pub fn World.disk(self, laptop: Str) -> read Disk {
 pub fn World.audit(self) -> List<Breach> {
   names = @names()
   peer = Snapshot(@disk(names.first() else return []))
-  found = names.flat_map(name => @ledger.breaches(name, Snapshot(@disk(name)), peer))
+  kept = @ledger.kept()
+  found = names.flat_map(name => @ledger.breaches(name, Snapshot(@disk(name)), peer, kept))
   Breach.all.filter(breach => found.has(breach))
 }
 
