@@ -30,6 +30,10 @@ pub fn Disk.set(edit self, key: Str, value: Str, mark: Mark, now: Int) -> Change
     tag == result.tag or @history.changes.get(tag) == (old @history).changes.get(tag)
   }
 
+  // It's stamped ahead of the clock only as far as it must be, or it could beat later edits.
+  claim result.stamp == now
+    or (old @settings).winners.get(key) is some(shown) and result.stamp - 1 == shown.stamp
+
   // A laptop never forks a history that it knows of.
   claim every point: Point { @history.is_fork(point) == (old @history).is_fork(point) }
   claim @identity() == result.made_as

@@ -95,6 +95,15 @@ pub fn Fleet.deliver(edit self, message: Size, to: Size) -> List<Point> {
 
   claim are_new_forks(result, (old @nodes)[to].disk.history, @nodes[to].disk.history)
 
+  // The node gets the message, and answers a hello. A fleet that stood still would prove nothing.
+  claim if can_follow(carried((old @sent)[message]), (old @nodes)[to].disk.history) {
+    every change in carried((old @sent)[message]) { @nodes[to].disk.history.holds(change) }
+  }
+
+  claim if (old @sent)[message] is :hello(_) {
+    @sent.size == old @sent.size + 1 and @sent.last() is some(:answer(_, _))
+  }
+
   // Restarts and faulty links never make a node report a fork. That takes a restore or a clone.
   claim every point in result {
     @edits.is_fork(point) and @copied.has(@edits.identity_at(point).origin)
