@@ -5,12 +5,19 @@
   laptop, and two peers may find the same fork without having met. So each branch is named after its
   own first change, and they agree anyway.
 - **Which value wins when two edits change one setting?** The later by the clock, except that an
-  edit always beats the value that its laptop was showing. The loser stays in the history.
+  edit always beats the value that its laptop was showing. The loser stays in the history. So an
+  edit made by a fast clock beats a later one made without seeing it, even if it comes back from a
+  backup. The simulator's laptops share one clock.
 - **Does a clone copy memory too?** No: a backup or a clone copies the disk, and the copy boots and
   draws its own session mark. Marks are 64 random bits, and are assumed never to repeat. A resumed
-  snapshot of a running machine would have to draw a new mark before it edits.
+  snapshot of a running machine would have to draw a new mark before it edits. Otherwise its edit
+  and the original's would get one tag, and neither would reach the other or be reported.
 - **Is an edit rescued if the fork that its laptop missed comes before one that it knew of?** No. It
   was made under the later branch's identity, which no other edit can be mistaken for, and keeps it.
+- **Should a laptop tell of rescuing the edits that it already had?** It doesn't. It relabels them
+  too, but a `rescues` line is only for one that has just arrived. The report lists both kinds.
+- **Does a rescue still count once restores have undone it?** No. The report counts the edits that
+  are rescued in the history that's left at the end.
 - **Can a peer lie?** No. Links lose, repeat, delay and reorder messages, but don't alter them.
 
 ## Rules that must always hold

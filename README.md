@@ -29,9 +29,9 @@ prints that one for you to edit. The same seed gives the same run. The first exa
 
 `ann#2` is ann's second change. `ann@2.b8b133` is the branch of her history that starts at change 2,
 in the session whose mark starts with b8b133. At the end, the links are mended and all the laptops
-meet. The report then lists the forks, the rescued edits, and any edit that a restore wiped before
-it got out. The exit code is 0, or 1 if the run fails its audit, 2 for bad input, and 3 if output
-was lost.
+meet. The report then lists the forks and rescued edits that they hold, and any edit that restores
+wiped from them all. The exit code is 0, or 1 if the run fails its audit, 2 for bad input, and 3 if
+the report or script couldn't be written. A closed pipe ends it quietly with 141.
 
 ## Scripts
 Each line is a step, and a line that starts with `#` is a comment. examples/ has three scripts, each
@@ -64,13 +64,14 @@ The other modules are the simulator, from src/world.stet, and the command.
 
 ## What's proved
 These hold of each call that returns, for any history and any message.
-- After a meeting in which no message is lost, both laptops hold every change that either had,
-  whatever its number. This assumes that session marks don't repeat.
+- After a meeting in which no message is lost and nothing else happens, both laptops hold every
+  change that either had, whatever its number. This assumes that session marks don't repeat.
 - Booting leaves a disk as it was. A message drops and alters no change, and adds none but those
   that it carries. A node replies only with changes that it holds, as they were made. So a restore
   makes no edit.
 - A setting never shows an edit that's stamped earlier than another that the laptop holds for it. A
-  user's own edit shows at once, whatever the clock says.
+  user's own edit shows at once, whatever the clock says. It's stamped with the time, or else just
+  after the value that it replaces.
 - A node reports a fork exactly when a message leaves it with two different changes directly after
   the same point, at least one of them new. If it already holds a message's changes, it stays as it
   was and reports nothing. Its own edit never makes a new fork in its history.
@@ -92,7 +93,7 @@ each new laptop has a name of its own.
   restarts. Any two branches were started on different copies: a laptop doesn't fork from the edits
   that it has made since its last restore.
 - Laptops and messages hold only edits that users made, just as they made them.
-- A meeting in which no message is lost leaves any two laptops with every change that either had.
+- An undisturbed meeting leaves any two laptops with every change that either had.
 - If two different edits were made under one identity and number, each laptop that gets both counts
   both as rescued.
 
@@ -115,7 +116,13 @@ arrive, and not from the disks. It takes a node's word for a new edit's tag, ide
 doesn't judge which edits count as rescued, or which value wins.
 
 A node checks on every edit that its session and number are unused in its history, and panics if not.
+It also panics if the value to beat has the largest possible stamp, which no script can bring about.
 
 ## Size
 The simulator keeps every laptop and backup in memory. With 16 laptops, 10,000 edits take under a
 second and 330 MB, and 100,000 take about 11 seconds and 3 GB.
+
+Each backup or restore copies a whole history, each meeting compares every session, and each message
+on its way holds its own copy of its changes. So thousands of those cost much more than their number
+suggests. 8,000 each of edits, syncs and restores take 10 seconds, and 4,000 edits with 4,000
+meetings under way at once take 1.7 GB.
