@@ -1,24 +1,12 @@
 # Notes
 
 ## Open questions
-- **Which branch keeps the old identity?** Neither. The histories don't show which copy is the real
-  laptop, and two peers may find the same fork without having met. So each branch is named after its
-  own first change, and they agree anyway.
-- **Which value wins when two edits change one setting?** The later by the clock, except that an
-  edit always beats the value that its laptop was showing. The loser stays in the history. So an
-  edit made by a fast clock beats a later one made without seeing it, even if it comes back from a
-  backup. The simulator's laptops share one clock.
-- **Does a clone copy memory too?** No: a backup or a clone copies the disk, and the copy boots and
-  draws its own session mark. Marks are 64 random bits, and are assumed never to repeat. A resumed
-  snapshot of a running machine would have to draw a new mark before it edits. Otherwise its edit
-  and the original's would get one tag, and neither would reach the other or be reported.
-- **Is an edit rescued if the fork that its laptop missed comes before one that it knew of?** No. It
-  was made under the later branch's identity, which no other edit can be mistaken for, and keeps it.
-- **Should a laptop tell of rescuing the edits that it already had?** It doesn't. It relabels them
-  too, but a `rescues` line is only for one that has just arrived. The report lists both kinds.
-- **Does a rescue still count once restores have undone it?** No. The report counts the edits that
-  are rescued in the history that's left at the end.
-- **Can a peer lie?** No. Links lose, repeat, delay and reorder messages, but don't alter them.
+- **Does an edit also replace what the edits that it replaces had replaced?** Only if its laptop held
+  those too, as the ticket words it. After a restore, a late message can bring an edit without the
+  older one that it replaced. If the user then edits, the older one is a conflict on any laptop that
+  holds it and lacks the one in between.
+- **Has a removal reached a laptop that had to ignore it?** No. Like any edit in a late message, it's
+  ignored if it follows one that a restore has removed, and takes effect at the next meeting.
 
 ## Rules that must always hold
 1. If two different changes bear the same number, I keep both once their histories meet.
@@ -29,11 +17,28 @@
 5. Once all my laptops have met, they show the same settings and the same identities, in whatever
    order they heard the news.
 6. My edit takes effect on my laptop at once, and is never lost unless a restore wipes every copy.
+7. No edit of mine loses silently. Once all laptops have met, each kept edit has the winner's value,
+   was replaced by a kept edit, or is listed as a conflict, alike on every laptop.
+8. An edit never beats or conflicts with one that replaces it, whatever the clocks, links and
+   restores do. So once my removal reaches a restored laptop, the edits that it replaced stay removed.
 
 ## Other rules that a user would notice
+- Of two edits to one setting, the later by its own laptop's clock wins, except that an edit always
+  beats those that its laptop held. The loser stays in the history. So an edit made by a fast clock
+  beats a later one made without seeing it, even if it comes back from a backup. That's a conflict.
+- A tie goes to the higher change number, and then to the higher session mark.
+- Neither branch of a fork keeps the old identity. Each is named after its own first change.
+- A backup or a clone copies the disk and not the memory, so the copy boots and draws its own session
+  mark. Marks are 64 random bits, and are assumed never to repeat. A resumed snapshot of a running
+  machine would have to draw a new one before it edits, or two edits would get one tag.
+- Peers don't lie. Links lose, repeat, delay and reorder messages, but don't alter them.
 - An edit counts as rescued if it was made past a fork that its laptop didn't yet know of, and
   past no later one that it did. That covers both branches, since a peer that went by numbers could
   have ignored either.
+- A `rescues` line is only for an edit that has just arrived. The report also lists those that were
+  relabeled in place, but not a rescue that restores have since undone.
+- A restore can bring back a conflict that was settled, without a `finds a conflict` line, since only
+  a message prints one. `show` and the report list it.
 - Reusing a number is no fork if the first change to bear it was wiped before anyone heard of it.
 - A restored or cloned laptop that catches up before it edits keeps its identity, and goes on from
   the last number. Two copies can share an identity until they really use the same number.
