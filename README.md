@@ -41,6 +41,7 @@ with its output.
 |-|-|
 | `laptop NAME` | A new laptop is set up. |
 | `set LAPTOP KEY VALUE` | Its user changes a setting. The value is the rest of the line. |
+| `unset LAPTOP KEY` | Its user removes a setting, which needn't have a value. It's an edit like any other, written `ann#2 (theme unset)`. |
 | `sync LAPTOP PEER` | It starts a meeting, which passes changes both ways. |
 | `backup LAPTOP BACKUP` | Its disk is saved under that name. |
 | `restore LAPTOP BACKUP` | Its disk is replaced by any laptop's backup, and it boots. |

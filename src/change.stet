@@ -27,7 +27,7 @@ pub data Change {
   made_as: Identity,  // The identity that its laptop had at the time.
   stamp: Int,         // Orders the changes to one setting.
   key: Text,
-  value: Text,
+  value: Text?,  // A removal has none.
 } where is_next(tag, follows)
 
 // Numbers count up by one, and a session has no gaps.

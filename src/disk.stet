@@ -21,10 +21,10 @@ pub fn Disk.new(name: Str) -> Disk { Disk { head: :start(name) } }
 // The identity follows the label of the laptop's own last edit, so a fork gives it a new one.
 pub fn Disk.identity(self) -> Identity { @history.identity_at(@head) }
 
-// Makes an edit during the boot that drew this mark.
-pub fn Disk.set(edit self, key: Str, value: Str, mark: Mark, now: Int) -> Change {
+// Makes an edit during the boot that drew this mark. With no value, it removes the setting.
+pub fn Disk.set(edit self, key: Str, value: Str?, mark: Mark, now: Int) -> Change {
   claim result.key == key and result.value == value and result.stamp >= now
-  claim @settings.value(key) == value
+  claim @settings.value(key) == value and @settings.winners.get(key) == result
   claim not (old @history).changes.has(result.tag) and @history.holds(result)
   claim every tag: Tag {
     tag == result.tag or @history.changes.get(tag) == (old @history).changes.get(tag)

@@ -50,3 +50,11 @@ test "an edit goes on from the disk's own branch, even if the other is longer" {
   expect change.follows == :after(own.tag)
   expect change.made_as == Identity { origin: "ann", branch: own.tag }
 }
+
+test "a removal keeps an older edit from showing, even one that arrives after it" {
+  var ann = Disk("ann"), bob = Disk("bob")
+  older = bob.set("proxy", "office", 2, 1)
+
+  expect ann.set("proxy", none, 1, 2).tag.number == 1
+  expect ann.keep(older) and ann.settings.value("proxy") is none
+}

@@ -8,7 +8,7 @@ import ./disk { Disk }
 type Place = start(laptop: Text) | after(Size)
 
 // What a user asked for, where it belongs, and the change that the node says it saved.
-data Edit { key: Text, value: Text, follows: Place, saved: Change }
+data Edit { key: Text, value: Text?, follows: Place, saved: Change }
 
 // What a disk should have on it.
 data Contents {
@@ -37,7 +37,7 @@ pub fn Ledger.back_up(edit self, laptop: Str, backup: Str) { @backups[backup] = 
 
 pub fn Ledger.restore(edit self, laptop: Str, backup: Str) { @laptops[laptop] = @backups[backup] }
 
-pub fn Ledger.set(edit self, laptop: Str, key: Str, value: Str, saved: Change) {
+pub fn Ledger.set(edit self, laptop: Str, key: Str, value: Str?, saved: Change) {
   // It goes on past the edits that it has from another copy of its disk, as far as any fork.
   var follows = @laptops[laptop].head
   while @held_followers(laptop, follows) is [next] { follows = :after(next) }

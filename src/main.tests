@@ -153,3 +153,14 @@ test "a fork that was found is counted, even if restores then wipe it" with scen
     expect totals[1] == "Forks: 1 found, 1 wiped by a restore"
   })
 }
+
+test "a removal can be wiped, and the word unset is an ordinary value" with scenarios {
+  with_tool(() => {
+    steps = "laptop ann\nset ann font unset\nbackup ann b\nunset ann font\nshow ann\nrestore ann b"
+    output = run_command("run -", input: steps).stdout
+
+    expect output.contains("ann is ann, with no settings\n")
+    expect output.contains("Edits wiped by a restore\n    ann#2 (font unset)\n\n")
+    expect output.contains("Settings\n    font = unset\n\nEdits: 2 made, 1 kept, 1 wiped")
+  })
+}

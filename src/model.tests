@@ -7,7 +7,7 @@ import ./step { Step }
 
 // An edit is known by its position in time. A line lists the edits from an origin's start.
 data Line { origin: Text, edits: List<Int> = [] }
-data Edit { line: Line, mark: Text, key: Text, value: Text, known: Set<Int> }
+data Edit { line: Line, mark: Text, key: Text, value: Text?, known: Set<Int> }
 data Drive { own: Line, heard: Set<Int> = Set() }
 data Laptop { disk: Drive, mark: Text, is_on: Bool = true }
 
@@ -49,6 +49,8 @@ pub fn play(steps: [Step], seed: u64) -> Told {
 
 fn Line.before_last(self) -> Line { Line { origin: @origin, edits: @edits[..@edits.size - 1] } }
 
+fn Edit.setting(self) -> Text { @key + (@value.map(value => " = {value}") else " unset") }
+
 fn Model.next_edits(self, line: Line, heard: Set<Int>) -> List<Int> {
   heard.keys().filter(at => {
     next = @edits[at].line
@@ -81,7 +83,7 @@ fn Model.numbered(self, line: Line, heard: Set<Int>) -> Text {
 
 fn Model.as_made(self, at: Int) -> Text {
   made = @edits[at]
-  "{@numbered(made.line, made.known)} ({made.key} = {made.value})"
+  "{@numbered(made.line, made.known)} ({made.setting()})"
 }
 
 fn Model.rescues(self, among: [Int], heard: Set<Int>) -> List<Text> {
@@ -111,9 +113,10 @@ fn Model.forks(self, among: [Int], heard: Set<Int>) -> List<Text> {
 
 // The latest edit in real time wins.
 fn Model.settings(self, heard: Set<Int>) -> List<Text> {
-  var values = Map<Text, Text>()
-  for at in heard.keys().sorted() { values[@edits[at].key] = @edits[at].value }
-  values.keys().sorted().map(key => "{key} = {values[key]}")
+  var latest = Map<Text, Edit>()
+  for at in heard.keys().sorted() { latest[@edits[at].key] = @edits[at] }
+  latest.retain((_, each) => each.value is not none)
+  latest.keys().sorted().map(key => latest[key].setting())
 }
 
 fn Model.identity_of(self, name: Str) -> Text {
@@ -124,6 +127,7 @@ fn Model.apply(edit self, step: Step) {
   match step {
     :laptop(name) => @boot(name, Drive { own: Line { origin: name } })
     :set(name, key, value) => @set(name, key, value)
+    :unset(name, key) => @set(name, key, none)
     :sync(name, peer) => @call(name, peer)
     :backup(name, backup) => @backups[backup] = @laptops[name].disk
     :restore(name, backup) => @boot(name, @backups[backup])
@@ -148,7 +152,7 @@ fn Model.boot(edit self, name: Str, take disk: Drive) {
   if @marks.add(mark) { @laptops[name] = Laptop { disk, mark } } else { @boot(name, disk) }
 }
 
-fn Model.set(edit self, name: Str, key: Str, value: Str) {
+fn Model.set(edit self, name: Str, key: Str, value: Str?) {
   was = @identity_of(name)
   disk = copy @laptops[name].disk
 

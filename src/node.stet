@@ -42,7 +42,7 @@ pub fn Node.stop(take self) -> Disk {
   take @disk
 }
 
-pub fn Node.set(edit self, key: Str, value: Str, now: Int) -> Change {
+pub fn Node.set(edit self, key: Str, value: Str?, now: Int) -> Change {
   claim result.key == key and result.value == value and @disk.settings.value(key) == value
   claim not (old @disk.history).changes.has(result.tag) and @disk.history.holds(result)
   claim result.tag.session.mark == @mark

@@ -9,6 +9,7 @@ pub data BadLine { number: Int, reason: Text }
 const forms: List<Text> = [
   "laptop NAME",
   "set LAPTOP KEY VALUE",
+  "unset LAPTOP KEY",
   "sync LAPTOP PEER",
   "backup LAPTOP BACKUP",
   "restore LAPTOP BACKUP",
@@ -46,6 +47,7 @@ fn parse_step(words: [Str]) -> Step? {
   match words {
     ["laptop", name] => :laptop(name)
     ["set", laptop, key, _, ..] => :set(laptop, key, words[3..].join(" "))
+    ["unset", laptop, key] => :unset(laptop, key)
     ["sync", laptop, peer] => :sync(laptop, peer)
     ["backup", laptop, backup] => :backup(laptop, backup)
     ["restore", laptop, backup] => :restore(laptop, backup)
@@ -80,6 +82,7 @@ pub fn format(step: Step) -> Text {
   match step {
     :laptop(name) => "laptop {name}"
     :set(laptop, key, value) => "set {laptop} {key} {value}"
+    :unset(laptop, key) => "unset {laptop} {key}"
     :sync(laptop, peer) => "sync {laptop} {peer}"
     :backup(laptop, backup) => "backup {laptop} {backup}"
     :restore(laptop, backup) => "restore {laptop} {backup}"

@@ -1,6 +1,7 @@
 const every_step = """
   laptop ann
   set ann wallpaper misty hills
+  unset ann wallpaper
   sync ann bob
   backup ann monday
   restore ann monday
@@ -26,6 +27,10 @@ test "comments, blank lines and extra spaces are skipped, but lines keep their n
 test "a wrong line is refused with advice" {
   expect parse("\nreboot ann") fails BadLine { number: 2, reason: "there's no step called reboot" }
   expect parse("set ann theme") fails BadLine { number: 1, reason: "expected set LAPTOP KEY VALUE" }
+  expect parse("unset ann theme dark") fails BadLine {
+    number: 1,
+    reason: "expected unset LAPTOP KEY",
+  }
 }
 
 test "a number that's out of range is refused" {

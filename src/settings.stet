@@ -2,6 +2,7 @@
 // so relabeling or resending an old change can't make it win.
 import ./change { Change }
 
+// A removal stays among the winners, or the edits that it beat could come back.
 pub type Settings { pub readonly winners: Map<Text, Change> = Map() }
 
 pub fn Settings.new() -> Settings { Settings {} }

@@ -50,7 +50,8 @@ fn wild_steps(seed: u64) -> List<Step> {
     rng.shuffle(edit names)
     (name, peer) = (copy names[0], copy names[1])
     step: Step = match rng.below(26) {
-      0..=6 if not off.has(name) => :set(name, "key{rng.below(3)}", "{time}")
+      0..=4 if not off.has(name) => :set(name, "key{rng.below(3)}", "{time}")
+      5 | 6 if not off.has(name) => :unset(name, "key{rng.below(3)}")
       7..=13 if not off.has(name) => :sync(name, peer)
       14 => :backup(name, "{rng.below(2)}")
       15 | 16 => :restore(name, "{rng.below(2)}")
@@ -100,6 +101,7 @@ test "the drawn runs reach every kind of news" {
     "finds a fork after ann@",
     "rescues ann#",
     "rescues ann@",
+    " unset) as ",
     "takes the new identity",
     "a message that's lost",
     "misses a message",

@@ -4,6 +4,7 @@ import ./network { Faults }
 pub type Step =
   | laptop(name: Text)
   | set(laptop: Text, key: Text, value: Text)
+  | unset(laptop: Text, key: Text)
   | sync(laptop: Text, peer: Text)
   | backup(laptop: Text, backup: Text)
   | restore(laptop: Text, backup: Text)

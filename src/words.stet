@@ -21,7 +21,9 @@ pub fn looks_like_branch(name: Str) -> Bool {
 
 pub fn numbered(label: Identity, number: Int) -> Text { "{identity(label)}#{number}" }
 
-pub fn setting(change: Change) -> Text { "{change.key} = {change.value}" }
+pub fn setting(change: Change) -> Text {
+  if change.value is some(value) { "{change.key} = {value}" } else { "{change.key} unset" }
+}
 
 // An edit by the name that it was made under.
 pub fn edit_made(change: Change) -> Text {
@@ -41,8 +43,12 @@ pub fn fork(point: Point, trunk: Identity, branches: [Identity]) -> Text {
   "{place}, into {branches.map(branch => identity(branch)).sorted().join(" and ")}"
 }
 
+// Leaves out those that have been removed.
 pub fn settings(winners: Map<Text, Change>) -> List<Text> {
-  winners.keys().sorted().map(key => setting(winners[key]))
+  winners.keys()
+    .filter(key => winners[key].value is not none)
+    .sorted()
+    .map(key => setting(winners[key]))
 }
 
 pub fn event(event: Event) -> Text {
@@ -55,7 +61,8 @@ pub fn event(event: Event) -> Text {
     :lost_message(to) => "sends {to} a message that's lost"
     :missed_message(from) => "is off, and misses a message from {from}"
     :showed(label, winners) => {
-      shown = if winners.is_empty() { "no settings" } else { settings(winners).join(", ") }
+      values = settings(winners)
+      shown = if values.is_empty() { "no settings" } else { values.join(", ") }
       "is {identity(label)}, with {shown}"
     }
   }

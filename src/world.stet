@@ -102,6 +102,7 @@ fn World.apply(edit self, step: Step) {
       @ledger.set_up(name)
     }
     :set(laptop, key, value) => @set(laptop, key, value)
+    :unset(laptop, key) => @set(laptop, key, none)
     :sync(laptop, peer) => {
       @check_link(laptop, peer)
       @call(laptop, peer)
@@ -180,7 +181,7 @@ fn World.restore(edit self, laptop: Str, backup: Str) {
   @ledger.restore(laptop, backup)
 }
 
-fn World.set(edit self, laptop: Str, key: Str, value: Str) {
+fn World.set(edit self, laptop: Str, key: Str, value: Str?) {
   @check_laptop(laptop)
   :running(node) = edit @machines[laptop] else fail Mistake.is_off(laptop)
   identity = node.disk.identity()

@@ -80,6 +80,7 @@ test "a step that can't happen is refused" {
   expect world.run(:restore("ann", "monday")) fails :no_backup("monday")
   expect world.run(:clone("ann", "bob")) fails :name_taken("bob")
   expect world.run(:set("bob", "theme", "light")) fails :is_off("bob")
+  expect world.run(:unset("bob", "theme")) fails :is_off("bob")
   expect world.run(:sync("bob", "ann")) fails :is_off("bob")
   expect world.run(:sync("ann", "ann")) fails :own_peer("ann")
 }
@@ -128,7 +129,7 @@ test "over links that only repeat, each laptop shows the latest edits that it ha
     for pc in Pc.all {
       disk = world.disk(pc.name)
       edits = heard[Int(pc)].keys()
-      expect disk.history.changes.map((_, change) => copy change.value).sorted()
+      expect disk.history.changes.map((_, change) => copy change.value else "unset").sorted()
         == edits.map(time => "{time}").sorted()
       for knob in Knob.all {
         latest = edits.filter(time => knobs[time] == knob).max()

@@ -63,7 +63,7 @@ pub fn Fleet.restart(edit self, at: Size, mark: Mark) {
   @nodes[at] = Node.boot(copy @nodes[at].disk, mark)
 }
 
-pub fn Fleet.set(edit self, at: Size, key: Str, value: Str, now: Int) -> Change {
+pub fn Fleet.set(edit self, at: Size, key: Str, value: Str?, now: Int) -> Change {
   require at < @nodes.size
 
   claim result.key == key and result.value == value
