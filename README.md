@@ -48,6 +48,7 @@ with its output.
 | `clone LAPTOP NAME` | A new laptop boots from a copy of its disk. |
 | `crash LAPTOP` | It loses its memory, and misses messages until it boots. |
 | `restart LAPTOP` | It boots, whether it was on or off. |
+| `clock LAPTOP OFFSET` | Its clock is now that many ticks ahead of the true time, from -4294967295 to 4294967295, and stamps its later edits. Crashes, restarts and restores leave it alone. A new laptop's or clone's is right. |
 | `cut LAPTOP PEER`, `mend LAPTOP PEER` | The link between the two goes down, or comes back. |
 | `links loss 10 repeat 20 delay 3` | From now on, 10% of messages are lost, 20% of the rest arrive twice, and each takes up to 3 ticks. |
 | `wait TICKS` | Time passes. Every other step takes one tick. |

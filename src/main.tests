@@ -38,6 +38,8 @@ test "a mistake is reported with its line, and nothing is printed" with scenario
       == refused("line 2: there's already a laptop called ann")
     expect run_command("run -", input: "laptop ann\ncut ann ann")
       == refused("line 2: ann has no link to itself")
+    expect run_command("run -", input: "laptop ann\nclock ann -4294967295\nclock ann -4294967296\n")
+      == refused("line 3: expected clock LAPTOP OFFSET, from -4294967295 to 4294967295")
     expect run_command("run -", input: [0xff]) == refused("the script isn't UTF-8")
     expect run_command("run absent") == refused("\"absent\": no such file or folder")
   })

@@ -1,13 +1,13 @@
 // A slow, plain model of a whole run, which writes all that the program should print. It has no
-// sessions, tags, stamps or stored labels, and calls none of the program's code. It draws the same
-// random numbers in the same order, so that its links fail in the same way.
+// sessions, tags or stored labels, and calls none of the program's code. It draws the same random
+// numbers in the same order, so that its links fail in the same way.
 import random
 import ./network { Faults, Traffic }
 import ./step { Step }
 
 // An edit is known by its position in time. A line lists the edits from an origin's start.
 data Line { origin: Text, edits: List<Int> = [] }
-data Edit { line: Line, mark: Text, key: Text, value: Text?, known: Set<Int> }
+data Edit { line: Line, mark: Text, stamp: Int, key: Text, value: Text?, known: Set<Int> }
 data Drive { own: Line, heard: Set<Int> = Set() }
 data Laptop { disk: Drive, mark: Text, is_on: Bool = true }
 
@@ -22,6 +22,7 @@ type Model {
   laptops: Map<Text, Laptop> = Map(),
   backups: Map<Text, Drive> = Map(),
   now: Int = 0,
+  offsets: Map<Text, Int> = Map(),
   faults: Faults = Faults {},
   cuts: List<(Text, Text)> = [],
   post: List<(Int, Letter)> = [],  // With the time that each is due.
@@ -111,12 +112,21 @@ fn Model.forks(self, among: [Int], heard: Set<Int>) -> List<Text> {
   })
 }
 
-// The latest edit in real time wins.
+// The later stamp wins, then the higher number, and then the higher mark.
+fn Edit.rank(self) -> (Int, Int, Text) { (@stamp, @line.edits.size, @mark) }
+
+// A setting's edits, from the one that wins to the one that loses.
+fn Model.ranked(self, key: Str, heard: Set<Int>) -> List<Int> {
+  heard.keys().filter(at => @edits[at].key == key).sorted_by(at => @edits[at].rank()).reversed()
+}
+
+fn Model.keys(self, heard: Set<Int>) -> List<Text> {
+  Set.of(heard.map(at => copy @edits[at].key)).keys().sorted()
+}
+
 fn Model.settings(self, heard: Set<Int>) -> List<Text> {
-  var latest = Map<Text, Edit>()
-  for at in heard.keys().sorted() { latest[@edits[at].key] = @edits[at] }
-  latest.retain((_, each) => each.value is not none)
-  latest.keys().sorted().map(key => latest[key].setting())
+  winners = @keys(heard).map(key => @ranked(key, heard)[0])
+  winners.filter(at => @edits[at].value is not none).map(at => @edits[at].setting())
 }
 
 fn Model.identity_of(self, name: Str) -> Text {
@@ -134,6 +144,7 @@ fn Model.apply(edit self, step: Step) {
     :clone(name, twin) => @boot(twin, @laptops[name].disk)
     :crash(name) => @laptops[name].is_on = false
     :restart(name) => @boot(name, @laptops[name].disk)
+    :clock(name, offset) => @offsets[name] = offset
     :cut(name, peer) => @cuts.append([(name, peer), (peer, name)])
     :mend(name, peer) =>
       @cuts.retain(((a, b)) => not (a == name and b == peer or a == peer and b == name))
@@ -166,7 +177,9 @@ fn Model.set(edit self, name: Str, key: Str, value: Str?) {
   var line = copy onward.max_by(each => each.edits.size) else disk.own
   line.edits.push(@edits.size)
   known = disk.heard.union(Set.of([Int(@edits.size)]))
-  @edits.push(Edit { line, mark: @laptops[name].mark, key, value, known })
+  var stamp = @now + (@offsets.get(name) else 0)
+  for at in @ranked(key, disk.heard) { stamp = max(stamp, @edits[at].stamp + 1) }
+  @edits.push(Edit { line, mark: @laptops[name].mark, stamp, key, value, known })
   @laptops[name].disk = Drive { own: line, heard: known }
   @news.push("{name} saves {@numbered(line, known)}")
   @tell_if_renamed(name, was)

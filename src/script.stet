@@ -1,6 +1,6 @@
 // Reads and writes scripts, which have one step on each line.
 import ./network { Faults, Percent }
-import ./step { Step }
+import ./step { Offset, Step }
 
 pub data Line { number: Int, step: Step }
 pub data BadLine { number: Int, reason: Text }
@@ -16,6 +16,7 @@ const forms: List<Text> = [
   "clone LAPTOP NAME",
   "crash LAPTOP",
   "restart LAPTOP",
+  "clock LAPTOP OFFSET, from -4294967295 to 4294967295",
   "cut LAPTOP PEER",
   "mend LAPTOP PEER",
   "links loss 0-100 repeat 0-100 delay 0-4294967295",
@@ -54,6 +55,7 @@ fn parse_step(words: [Str]) -> Step? {
     ["clone", laptop, name] => :clone(laptop, name)
     ["crash", laptop] => :crash(laptop)
     ["restart", laptop] => :restart(laptop)
+    ["clock", laptop, offset] => :clock(laptop, try Offset.of(try offset.to_int()))
     ["cut", laptop, peer] => :cut(laptop, peer)
     ["mend", laptop, peer] => :mend(laptop, peer)
     ["links", "loss", loss, "repeat", repeat, "delay", delay] => :links(Faults {
@@ -89,6 +91,7 @@ pub fn format(step: Step) -> Text {
     :clone(laptop, name) => "clone {laptop} {name}"
     :crash(laptop) => "crash {laptop}"
     :restart(laptop) => "restart {laptop}"
+    :clock(laptop, offset) => "clock {laptop} {offset}"
     :cut(laptop, peer) => "cut {laptop} {peer}"
     :mend(laptop, peer) => "mend {laptop} {peer}"
     :links(faults) => "links loss {faults.loss} repeat {faults.repeat} delay {faults.delay}"

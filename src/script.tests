@@ -8,6 +8,8 @@ const every_step = """
   clone ann twin
   crash ann
   restart ann
+  clock ann -4294967295
+  clock ann 4294967295
   cut ann bob
   mend ann bob
   links loss 100 repeat 0 delay 4294967295
@@ -39,6 +41,9 @@ test "a number that's out of range is refused" {
     "links loss 0 repeat -1 delay 0",
     "links loss 0 repeat 0 delay soon",
     "wait 4294967296",
+    "clock ann 4294967296",
+    "clock ann -4294967296",
+    "clock ann 1.5",
   )
   expect parse(line) fails BadLine { number: 1, .. }
 }

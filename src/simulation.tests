@@ -46,10 +46,10 @@ fn checked_run(steps: [Step], seed: u64) -> Text {
 fn wild_steps(seed: u64) -> List<Step> {
   var rng = random.new(seed), names: List<Text> = ["ann", "bob"], off = Set<Text>()
   var steps: List<Step> = [:laptop("ann"), :laptop("bob"), :backup("ann", "0"), :backup("bob", "1")]
-  for time in 0..120 {
+  for time in 0..135 {
     rng.shuffle(edit names)
     (name, peer) = (copy names[0], copy names[1])
-    step: Step = match rng.below(26) {
+    step: Step = match rng.below(29) {
       0..=4 if not off.has(name) => :set(name, "key{rng.below(3)}", "{time}")
       5 | 6 if not off.has(name) => :unset(name, "key{rng.below(3)}")
       7..=13 if not off.has(name) => :sync(name, peer)
@@ -70,6 +70,8 @@ fn wild_steps(seed: u64) -> List<Step> {
       })
       23 => :wait(u32(rng.below(6)))
       24 => :show(name)
+      25 | 26 => :clock(name, rng.between(-20, 20))  // Close enough for stamps to tie.
+      27 => :clock(name, rng.between(-1, 1) * 4_294_967_295)
       else => :restart(name)
     }
 

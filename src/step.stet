@@ -1,6 +1,9 @@
 // The things that can happen in a simulation.
 import ./network { Faults }
 
+// How many ticks a clock is ahead of the true time.
+pub type Offset = Int where -4_294_967_295 <= it <= 4_294_967_295
+
 pub type Step =
   | laptop(name: Text)
   | set(laptop: Text, key: Text, value: Text)
@@ -11,6 +14,7 @@ pub type Step =
   | clone(laptop: Text, name: Text)
   | crash(laptop: Text)
   | restart(laptop: Text)
+  | clock(laptop: Text, offset: Offset)
   | cut(laptop: Text, peer: Text)
   | mend(laptop: Text, peer: Text)
   | links(Faults)

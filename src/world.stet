@@ -7,7 +7,7 @@ import ./ledger { Breach, Ledger, Snapshot }
 import ./marks { Marks }
 import ./network { Network, Packet }
 import ./node { Node, Receipt }
-import ./step { Step }
+import ./step { Offset, Step }
 import ./words
 
 type Machine = running(Node) | off(Disk)
@@ -39,6 +39,7 @@ pub type World {
   pub readonly found_forks: Set<Point> = Set(),  // Even those that are no longer on any disk.
   machines: Map<Text, Machine> = Map(),
   backups: Map<Text, Disk> = Map(),
+  clocks: Map<Text, Offset> = Map(),  // A laptop that isn't here has the true time.
   marks: Marks,
   events: List<Event> = [],  // Those of the step that's being taken.
 }
@@ -124,6 +125,10 @@ fn World.apply(edit self, step: Step) {
       @check_laptop(laptop)
       @boot(laptop, @remove_disk(laptop))
     }
+    :clock(laptop, offset) => {
+      @check_laptop(laptop)
+      @clocks[laptop] = offset
+    }
     :cut(laptop, peer) => {
       @check_link(laptop, peer)
       @network.cut(laptop, peer)
@@ -185,7 +190,7 @@ fn World.set(edit self, laptop: Str, key: Str, value: Str?) {
   @check_laptop(laptop)
   :running(node) = edit @machines[laptop] else fail Mistake.is_off(laptop)
   identity = node.disk.identity()
-  change = node.set(key, value, @now)
+  change = node.set(key, value, @now + (@clocks.get(laptop) else 0))
   @ledger.set(laptop, key, value, change)
   @tell_if_renamed(laptop, identity)
   @tell(laptop, :saved(change))

@@ -36,6 +36,23 @@ test "a laptop that has crashed misses messages, and keeps its disk" {
     == [Event { laptop: "bob", news: :received("ann", 1) }]
 }
 
+fn World.stamp_of_edit(edit self, laptop: Str, key: Str) -> Int {
+  _ = @run(:set(laptop, key, "1"))
+  @disk(laptop).settings.winners[key].stamp
+}
+
+test "a clock stays with its laptop, and doesn't go with a copy of its disk" {
+  var world = ann_and_bob()
+  _ = world.play([:clock("ann", 500), :backup("ann", "fast"), :crash("ann"), :clock("ann", -100)])
+  _ = world.play([:restart("ann"), :restore("ann", "fast"), :restore("bob", "fast")])
+  _ = world.run(:clone("ann", "twin"))
+
+  expect world.now == 11 and world.disk("ann").settings.winners["theme"].stamp == 2
+  expect world.stamp_of_edit("ann", "font") == 11 - 100
+  expect world.stamp_of_edit("bob", "font") == 12
+  expect world.stamp_of_edit("twin", "font") == 13
+}
+
 test "a slow meeting goes on during a wait" {
   var world = ann_and_bob()
   expect world.play([:links(Faults { delay: 1000 }), :sync("ann", "bob")]).is_empty()
@@ -77,6 +94,7 @@ test "a step that can't happen is refused" {
   _ = world.run(:crash("bob"))
 
   expect world.run(:show("cat")) fails :no_laptop("cat")
+  expect world.run(:clock("cat", 5)) fails :no_laptop("cat")
   expect world.run(:restore("ann", "monday")) fails :no_backup("monday")
   expect world.run(:clone("ann", "bob")) fails :name_taken("bob")
   expect world.run(:set("bob", "theme", "light")) fails :is_off("bob")
