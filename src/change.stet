@@ -28,6 +28,10 @@ pub data Change {
   stamp: Int,         // Orders the changes to one setting.
   key: Text,
   value: Text?,  // A removal has none.
+  // It replaces every edit of its setting that its laptop held. To stay small, it lists just the
+  // last from each session, and leaves out what its disk's earlier edits listed. Those lead up to
+  // it, so every laptop that holds it has them too, which isn't so of another laptop's edits.
+  replaces: Frozen<List<Tag>>,
 } where is_next(tag, follows)
 
 // Numbers count up by one, and a session has no gaps.

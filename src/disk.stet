@@ -1,5 +1,6 @@
 // All that a laptop saves, and so all that a backup or a clone copies.
 import ./change { Change, Identity, Mark, Point, Session, Tag, last_number }
+import ./contest { Contest }
 import ./history { History, precedes }
 import ./settings { Settings, outranks }
 
@@ -7,6 +8,7 @@ pub type Disk {
   pub readonly history: History = History(),
   pub readonly settings: Settings = Settings(),
   pub readonly head: Point,  // Just after the last edit that was made on this disk.
+  contests: Map<Text, Contest> = Map(),
 }
   claim @history.reaches(@head)
   // Each setting shows the change to it that ranks highest in the history.
@@ -50,10 +52,12 @@ pub fn Disk.set(edit self, key: Str, value: Str?, mark: Mark, now: Int) -> Chang
     stamp: @settings.next_stamp(key, now),
     key,
     value,
+    replaces: Frozen.of(@contests.get(key)?.unlisted.values() else []),
   }
 
   if not @keep(change) { panic("two boots drew the same session mark") }
   @head = :after(tag)
+  @contests[key].unlisted = Map.of_pairs([(tag.session, tag)])
   change
 }
 
@@ -85,9 +89,24 @@ fn next_tag(follows: Point, mark: Mark) -> Tag {
 
 // Returns whether the change was added to the history.
 pub fn Disk.keep(edit self, change: Change) -> Bool {
-  is_added = @history.add(change)
-  if is_added { @settings.apply(change) }
-  is_added
+  if not @history.add(change) { return false }
+  @settings.apply(change)
+  @contests.get_or_insert(change.key, Contest {}).enter(change)
+  true
+}
+
+// The edits of these settings that nothing here replaces, and whose values aren't the winners'.
+pub fn Disk.hidden_edits(self, keys: Set<Text>) -> Set<Tag> {
+  var hidden = Set<Tag>()
+  for key in keys {
+    contest = @contests.get(key) else continue
+    winner = @settings.winners[key]
+    for _, tag in contest.contenders {
+      if @history.changes[tag].value != winner.value { hidden.add(tag) }
+    }
+  }
+
+  hidden
 }
 
 // A setting never shows an older edit than one that the laptop holds for it.

@@ -58,3 +58,59 @@ test "a removal keeps an older edit from showing, even one that arrives after it
   expect ann.set("proxy", none, 1, 2).tag.number == 1
   expect ann.keep(older) and ann.settings.value("proxy") is none
 }
+
+fn Disk.hidden_themes(self) -> Set<Tag> { @hidden_edits(Set.of(["theme"])) }
+
+fn disk_of(changes: [Change]) -> Disk {
+  var disk = Disk("dan")
+  for change in changes { expect disk.keep(change) }
+  disk
+}
+
+test "an edit is hidden by one that never saw it, unless their values are the same" {
+  values: List<Text?> = ["dark", "unset", none]
+  (ours, theirs) = (each(0..3), each(0..3))
+  var ann = Disk("ann"), bob = Disk("bob")
+  loser = ann.set("theme", values[ours], 1, 1)
+  expect ann.keep(bob.set("theme", values[theirs], 2, 2))
+  expect ann.hidden_themes().keys() == if ours == theirs { [] } else { [loser.tag] }
+
+  _ = ann.set("theme", values[theirs], 1, -5)
+  expect ann.hidden_themes().is_empty()
+}
+
+test "an edit replaces all that its laptop held, in any order, and without those in between" {
+  var ann = Disk("ann"), bob = Disk("bob"), cat = Disk("cat")
+  first = ann.set("theme", "dark", 1, 30)
+  expect bob.keep(first)
+  second = bob.set("theme", "light", 2, 20)
+  expect cat.keep(first) and cat.keep(second)
+  third = cat.set("theme", none, 3, 10)
+
+  for changes in [[first, third], [third, first]] {
+    expect disk_of(changes).hidden_themes().is_empty()
+    expect disk_of(changes).settings.value("theme") is none
+  }
+}
+
+test "an edit doesn't replace one that its laptop knew of only as replaced" {
+  var ann = Disk("ann"), bob = Disk("bob"), cat = Disk("cat")
+  first = ann.set("theme", "dark", 1, 1)
+  expect bob.keep(first)
+  second = bob.set("theme", "light", 2, 2)
+  expect cat.keep(second)
+  third = cat.set("theme", "blue", 3, 3)
+
+  expect disk_of([first, third]).hidden_themes() == Set.of([first.tag])
+  expect disk_of([first, third, second]).hidden_themes().is_empty()
+}
+
+test "what an edit lists doesn't grow with the edits and restarts before it" {
+  var ann = Disk("ann"), bob = Disk("bob")
+  for mark in 1..50 {
+    for _ in 0..3 { expect ann.keep(bob.set("theme", "light", 0, 0)) }
+    expect ann.set("theme", "dark", u64(mark), 0).replaces.value.size <= 2
+  }
+
+  expect disk_of(ann.history.changes.values()).hidden_themes().is_empty()
+}

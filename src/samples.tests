@@ -16,6 +16,7 @@ pub fn change_at(point: Point, mark: Mark, stamp: Int = 0, value: Str = "dark") 
     stamp,
     key: "theme",
     value,
+    replaces: Frozen.of([]),
   }
 }
 

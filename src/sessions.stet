@@ -5,7 +5,7 @@ import ./change { Number, Session, Tag }
 // The number of the last change that's held from each session.
 pub data Sessions { last_numbers: Map<Session, Number> = Map() }
 
-pub spec fn Sessions.covers(self, tag: Tag) -> Bool {
+pub fn Sessions.covers(self, tag: Tag) -> Bool {
   @last_numbers.get(tag.session) is some(last) and tag.number <= last
 }
 
