@@ -29,9 +29,20 @@ prints that one for you to edit. The same seed gives the same run. The first exa
 
 `ann#2` is ann's second change. `ann@2.b8b133` is the branch of her history that starts at change 2,
 in the session whose mark starts with b8b133. At the end, the links are mended and all the laptops
-meet. The report then lists the forks and rescued edits that they hold, and any edit that restores
-wiped from them all. The exit code is 0, or 1 if the run fails its audit, 2 for bad input, and 3 if
-the report or script couldn't be written. A closed pipe ends it quietly with 141.
+meet. The report then lists the forks, rescued edits and conflicts that they hold, and any edit that
+restores wiped from them all. The exit code is 0, or 1 if the run fails its audit, 2 for bad input,
+and 3 if the report or script couldn't be written. A closed pipe ends it quietly with 141.
+
+## Conflicts
+An edit *replaces* every edit of its setting that its laptop held when it was made. An edit is
+*hidden* on a laptop if no edit there replaces it, and its value isn't the winner's. Two removals
+have the same value. Each hidden edit is one conflict, as in examples/clone.txt:
+
+    ann@2.b8b133#2 (wallpaper = red desert) hides ann@2.6ba285#2 (wallpaper = misty hills)
+
+A laptop tells of a conflict when a message brings it about. `show` lists those that it has, and the
+report those that are left, by key and then from the strongest edit down. To settle one, set or unset
+the setting again, even to the value that's showing. Conflicts don't change the exit code.
 
 ## Scripts
 Each line is a step, and a line that starts with `#` is a comment. examples/ has three scripts, each

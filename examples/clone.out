@@ -17,9 +17,11 @@ sync twin bob
     twin finds a fork after ann#1, into ann@2.6ba285 and ann@2.b8b133
     twin rescues ann#2 (wallpaper = misty hills) as ann@2.6ba285#2
     twin takes the new identity ann@2.b8b133
+    twin finds a conflict: ann@2.b8b133#2 (wallpaper = red desert) hides ann@2.6ba285#2 (wallpaper = misty hills)
     bob gets 1 change from twin
     bob finds a fork after ann#1, into ann@2.6ba285 and ann@2.b8b133
     bob rescues ann#2 (wallpaper = red desert) as ann@2.b8b133#2
+    bob finds a conflict: ann@2.b8b133#2 (wallpaper = red desert) hides ann@2.6ba285#2 (wallpaper = misty hills)
 set ann font 14
     ann saves ann#3
 (the links are mended, and all the laptops meet)
@@ -27,6 +29,7 @@ set ann font 14
     ann finds a fork after ann#1, into ann@2.6ba285 and ann@2.b8b133
     ann rescues ann#2 (wallpaper = red desert) as ann@2.b8b133#2
     ann takes the new identity ann@2.6ba285
+    ann finds a conflict: ann@2.b8b133#2 (wallpaper = red desert) hides ann@2.6ba285#2 (wallpaper = misty hills)
     bob gets 1 change from ann
     bob rescues ann#3 (font = 14) as ann@2.6ba285#3
     twin gets 1 change from ann
@@ -50,7 +53,11 @@ Settings
     theme = dark
     wallpaper = red desert
 
+Conflicts
+    ann@2.b8b133#2 (wallpaper = red desert) hides ann@2.6ba285#2 (wallpaper = misty hills)
+
 Edits: 4 made, 4 kept, 0 wiped by a restore
 Forks: 1 found
 Rescued edits: 3
+Conflicts: 1 open
 Messages: 17 sent, 1 lost, 0 repeated

@@ -28,4 +28,5 @@ Settings
 Edits: 2 made, 2 kept, 0 wiped by a restore
 Forks: 0 found
 Rescued edits: 0
+Conflicts: 0 open
 Messages: 12 sent, 0 lost, 5 repeated

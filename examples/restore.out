@@ -44,4 +44,5 @@ Settings
 Edits: 4 made, 4 kept, 0 wiped by a restore
 Forks: 1 found
 Rescued edits: 2
+Conflicts: 0 open
 Messages: 11 sent, 0 lost, 0 repeated

@@ -2,6 +2,7 @@
 // The record comes from the users' steps and the messages that arrive, and never from a disk.
 import bitset { BitSet }
 import ./change { Change, Identity, Point, Tag }
+import ./conflicts { Conflict }
 import ./disk { Disk }
 
 // Like a Point, but it names an edit by its position in the ledger, and not by a node's tag.
@@ -105,6 +106,7 @@ pub data Snapshot {
   labels: Map<Tag, Identity>,
   forks: List<Point>,
   winners: Map<Text, Change>,
+  conflicts: List<Conflict>,
 }
 
 pub fn Snapshot.new(disk: Disk) -> Snapshot {
@@ -113,6 +115,7 @@ pub fn Snapshot.new(disk: Disk) -> Snapshot {
     labels: disk.history.labels,
     forks: disk.history.forks(),
     winners: disk.settings.winners,
+    conflicts: conflicts.open_on(disk),
   }
 }
 
@@ -137,7 +140,8 @@ pub fn Ledger.breaches(
   held = @laptops[laptop].held
   true_forks = disk.forks.count(fork => @is_fork(laptop, fork))
   Breach.all.filter(breach => match breach {
-    :disagreement => disk.labels != peer.labels or disk.winners != peer.winners
+    :disagreement =>
+      disk.labels != peer.labels or disk.winners != peer.winners or disk.conflicts != peer.conflicts
     :lost_edit => kept.list().any(at => not @edits[at].is_on(disk))
     :invented_edit => disk.changes.any((tag, _) => {
       not (@positions.get(tag) is some(at) and @edits[at].is_on(disk))

@@ -133,3 +133,15 @@ test "the audit notices two changes with one label and number" {
   disk.labels[change.tag] = Identity { origin: "ann" }
   expect ledger.breaches("ann", disk, disk, ledger.kept()) == [Breach.shared_label]
 }
+
+test "the audit notices laptops that list different conflicts" {
+  var ann = Disk("ann"), bob = Disk("bob"), ledger = ledger_of(["ann", "bob"])
+  _ = ledger.make("ann", edit ann, 1)
+  removal = bob.set("theme", none, 2, 0)
+  ledger.set("bob", "theme", none, removal)
+  ledger.deliver("ann", [removal])
+  expect ann.keep(removal) and ledger.audit("ann", ann).is_empty()
+
+  silent = Snapshot { ..Snapshot(ann), conflicts: [] }
+  expect ledger.breaches("ann", Snapshot(ann), silent, ledger.kept()) == [Breach.disagreement]
+}

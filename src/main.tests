@@ -114,7 +114,12 @@ test "a second restore from one backup adds a third branch to the same fork" wit
     reports = output.lines().filter(line => line.contains("bob finds a fork before ann's first"))
 
     expect reports.map(line => line.count("ann@1.")) == [2, 3]
-    expect output.contains("font = 3\n\nEdits: 3 made, 3 kept, 0 wiped by a restore\n")
+    expect output.contains(
+      "font = 3\n\nConflicts\n"
+        + "    ann@1.085f15#1 (font = 3) hides ann@1.e9d938#1 (font = 2)\n"
+        + "    ann@1.085f15#1 (font = 3) hides ann@1.b8b133#1 (font = 1)\n"
+        + "\nEdits: 3 made, 3 kept, 0 wiped by a restore\n"
+    )
     expect output.contains("Forks: 1 found\nRescued edits: 3\n")
   })
 }

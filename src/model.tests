@@ -129,6 +129,30 @@ fn Model.settings(self, heard: Set<Int>) -> List<Text> {
   winners.filter(at => @edits[at].value is not none).map(at => @edits[at].setting())
 }
 
+fn Model.replaces(self, later: Int, at: Int) -> Bool {
+  later != at and @edits[later].key == @edits[at].key and @edits[later].known.has(at)
+}
+
+// In the order that conflicts are listed.
+fn Model.hidden(self, heard: Set<Int>) -> List<Int> {
+  @keys(heard).flat_map(key => {
+    ranked = @ranked(key, heard)
+    ranked.filter(at => {
+      @edits[at].value != @edits[ranked[0]].value and not ranked.any(later => @replaces(later, at))
+    })
+  })
+}
+
+fn Model.conflict(self, hidden: Int, heard: Set<Int>) -> Text {
+  [@ranked(@edits[hidden].key, heard)[0], hidden]
+    .map(at => "{@numbered(@edits[at].line, heard)} ({@edits[at].setting()})")
+    .join(" hides ")
+}
+
+fn Model.conflicts(self, heard: Set<Int>) -> List<Text> {
+  @hidden(heard).map(at => @conflict(at, heard))
+}
+
 fn Model.identity_of(self, name: Str) -> Text {
   @identity(@laptops[name].disk.own, @laptops[name].disk.heard)
 }
@@ -154,6 +178,9 @@ fn Model.apply(edit self, step: Step) {
       settings = @settings(@laptops[name].disk.heard)
       shown = if settings.is_empty() { "no settings" } else { settings.join(", ") }
       @news.push("{name} is {@identity_of(name)}, with {shown}")
+      for conflict in @conflicts(@laptops[name].disk.heard) {
+        @news.push("{name} has a conflict: {conflict}")
+      }
     }
   }
 }
@@ -235,6 +262,12 @@ fn Model.receive(edit self, letter: Letter) {
   for fork in @forks(added, heard) { @news.push("{name} finds a fork {fork}") }
   for rescue in @rescues(added, heard) { @news.push("{name} rescues {rescue}") }
   @tell_if_renamed(name, was)
+  was_hidden = @hidden(had)
+  for at in @hidden(heard) {
+    if not was_hidden.has(at) {
+      @news.push("{name} finds a conflict: {@conflict(at, heard)}")
+    }
+  }
 
   edits = heard.difference(letter.heard).keys()
   if letter.turn == :hello {
@@ -270,12 +303,14 @@ fn Model.report(self, timeline: [List<Text>]) -> Told {
   sections["Edits wiped by a restore"] = wiped.map(at => @as_made(at))
   sections["Laptops"] = @laptops.map((name, each) => "{name} is {@identity(each.disk.own, kept)}")
   sections["Settings"] = @settings(kept)
+  sections["Conflicts"] = @conflicts(kept)
   sections.retain((_, lines) => not lines.is_empty())
 
   gone = @found.difference(@trunks(kept.keys(), kept))
   aside = if gone.is_empty() { "" } else { ", {gone.size} wiped by a restore" }
   totals = "Edits: {@edits.size} made, {kept.size} kept, {wiped.size} wiped by a restore\n"
     + "Forks: {@found.size} found{aside}\nRescued edits: {rescues.size}\n"
+    + "Conflicts: {@hidden(kept).size} open\n"
     + "Messages: {@traffic.sent} sent, {@traffic.lost} lost, {@traffic.repeated} repeated\n"
   Told { timeline, sections, totals }
 }

@@ -21,7 +21,8 @@ spec fn carried(message: Message) -> [Change] {
 // What came of receiving a message.
 pub data Receipt {
   added: List<Tag> = [],
-  forks: List<Point> = [],  // Each point where a branch was found that the node didn't know of.
+  forks: List<Point> = [],   // Each point where a branch was found that the node didn't know of.
+  hidden: Set<Tag> = Set(),  // The edits that are hidden now, and weren't before.
   reply: Message? = none,
 }
 
@@ -129,6 +130,9 @@ fn Node.merge(edit self, changes: [Change]) -> Receipt {
 
   claim result.reply is none and @disk.head == old @disk.head
 
+  // Conflicts are judged after the whole message, since one of its edits may replace another.
+  keys = Set.of(changes.map(change => copy change.key))
+  was_hidden = @disk.hidden_edits(keys)
   var receipt = Receipt {}
   for at, change in changes {
     invariant is_merge(old @disk.history, @disk.history, changes)
@@ -149,6 +153,7 @@ fn Node.merge(edit self, changes: [Change]) -> Receipt {
     if @disk.history.is_fork(change.follows) { receipt.forks.push_unique(change.follows) }
   }
 
+  receipt.hidden = @disk.hidden_edits(keys).difference(was_hidden)
   receipt
 }
 

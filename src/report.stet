@@ -1,5 +1,7 @@
 // Sums up a world whose laptops have all met.
 import ./change { Tag }
+import ./conflicts
+import ./disk { Disk }
 import ./history { History }
 import ./words
 import ./world { World }
@@ -22,10 +24,12 @@ pub fn details(world: World) -> Text {
     )
     + section("Laptops", laptops)
     + section("Settings", words.settings(disk.settings.winners))
+    + section("Conflicts", conflicts.open_on(disk).map(conflict => words.conflict(conflict)))
 }
 
 pub fn totals(world: World) -> Text {
-  history = if world.names().first() is some(name) { world.disk(name).history } else { History() }
+  disk = if world.names().first() is some(name) { world.disk(name) } else { Disk("") }
+  history = disk.history
   traffic = world.network.traffic
   made = world.ledger.edit_count()
   wiped = world.ledger.wiped_edits().size
@@ -36,6 +40,7 @@ pub fn totals(world: World) -> Text {
   "Edits: {made} made, {history.changes.size} kept, {wiped} wiped by a restore\n"
     + "Forks: {world.found_forks.size} found{aside}\n"
     + "Rescued edits: {rescues}\n"
+    + "Conflicts: {conflicts.open_on(disk).size} open\n"
     + "Messages: {traffic.sent} sent, {traffic.lost} lost, {traffic.repeated} repeated\n"
 }
 

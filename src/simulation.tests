@@ -6,7 +6,17 @@ import ./step { Step }
 import ./story { Mix }
 
 // A heading, and the lines under it. Those are sorted, since the model doesn't give their order.
-data Entry { heading: Text, lines: List<Text> = [] }
+// It does give each conflict's exact place.
+data Entry { heading: Text, lines: List<Text> = [], conflicts: List<(Int, Text)> = [] }
+
+fn Entry.new(heading: Str, lines: [Text]) -> Entry {
+  var entry = Entry { heading, lines: lines.sorted() }
+  for at, line in lines {
+    if line.contains(" hides ") { entry.conflicts.push((at, line)) }
+  }
+
+  entry
+}
 
 fn entries_of(output: Str) -> List<Entry> {
   var entries = List<Entry>()
@@ -18,8 +28,7 @@ fn entries_of(output: Str) -> List<Entry> {
     }
   }
 
-  for edit entry in entries { entry.lines.sort() }
-  entries
+  entries.map(entry => Entry(entry.heading, entry.lines))
 }
 
 // Returns the output, after comparing all of it with the model's.
@@ -29,10 +38,8 @@ fn checked_run(steps: [Step], seed: u64) -> Text {
   headings.push("(the links are mended, and all the laptops meet)")
   headings.append(told.sections.keys())
   bodies = told.timeline + told.sections.values()
-  expected = List.filled_by(headings.size, at => Entry {
-    heading: headings[at],
-    lines: bodies[at].sorted(),
-  }) + entries_of(told.totals)
+  expected =
+    List.filled_by(headings.size, at => Entry(headings[at], bodies[at])) + entries_of(told.totals)
 
   outcome = run(steps.map(step => Line { number: 1, step }), seed, is_brief: false)
   entries = entries_of(outcome.output)
@@ -50,7 +57,8 @@ fn wild_steps(seed: u64) -> List<Step> {
     rng.shuffle(edit names)
     (name, peer) = (copy names[0], copy names[1])
     step: Step = match rng.below(29) {
-      0..=4 if not off.has(name) => :set(name, "key{rng.below(3)}", "{time}")
+      0..=4 if not off.has(name) =>
+        :set(name, "key{rng.below(3)}", "{if rng.below(2) == 0 { time } else { 0 }}")
       5 | 6 if not off.has(name) => :unset(name, "key{rng.below(3)}")
       7..=13 if not off.has(name) => :sync(name, peer)
       14 => :backup(name, "{rng.below(2)}")
@@ -106,6 +114,10 @@ test "the drawn runs reach every kind of news" {
     " unset) as ",
     "takes the new identity",
     "a message that's lost",
+    "finds a conflict: ann@",
+    "has a conflict",
+    " unset) hides ",
+    "\nConflicts\n",
     "misses a message",
     "with no settings",
     "Edits wiped by a restore",
@@ -141,7 +153,8 @@ test "an edit can outlive the fork that it was named after" {
     """
 
   expect checked_run(script.parse(text).map(line => copy line.step), 1).contains(
-    "font = 5\n\nEdits: 5 made, 4 kept, 1 wiped by a restore\n"
+    "font = 5\n\nConflicts\n    ann@1.6ba285#3 (font = 5) hides ann@1.b8b133#1 (font = 1)\n\n"
+      + "Edits: 5 made, 4 kept, 1 wiped by a restore\n"
       + "Forks: 2 found, 1 wiped by a restore\nRescued edits: 3\n"
   )
 }

@@ -1,5 +1,6 @@
 // How identities, changes and events are written for the user.
 import ./change { Change, Identity, Point, last_number }
+import ./conflicts { Conflict, Side }
 import ./marks { prefix, prefix_digits }
 import ./world { Event }
 
@@ -21,17 +22,25 @@ pub fn looks_like_branch(name: Str) -> Bool {
 
 pub fn numbered(label: Identity, number: Int) -> Text { "{identity(label)}#{number}" }
 
-pub fn setting(change: Change) -> Text {
-  if change.value is some(value) { "{change.key} = {value}" } else { "{change.key} unset" }
+fn setting(key: Str, value: Str?) -> Text {
+  if value is some(text) { "{key} = {text}" } else { "{key} unset" }
 }
 
 // An edit by the name that it was made under.
 pub fn edit_made(change: Change) -> Text {
-  "{numbered(change.made_as, change.tag.number)} ({setting(change)})"
+  "{numbered(change.made_as, change.tag.number)} ({setting(change.key, change.value)})"
 }
 
 pub fn rescue(change: Change, label: Identity) -> Text {
   "{edit_made(change)} as {numbered(label, change.tag.number)}"
+}
+
+pub fn conflict(conflict: Conflict) -> Text {
+  "{side(conflict.key, conflict.winner)} hides {side(conflict.key, conflict.hidden)}"
+}
+
+fn side(key: Str, side: Side) -> Text {
+  "{numbered(side.label, side.number)} ({setting(key, side.value)})"
 }
 
 pub fn fork(point: Point, trunk: Identity, branches: [Identity]) -> Text {
@@ -48,7 +57,7 @@ pub fn settings(winners: Map<Text, Change>) -> List<Text> {
   winners.keys()
     .filter(key => winners[key].value is not none)
     .sorted()
-    .map(key => setting(winners[key]))
+    .map(key => setting(key, winners[key].value))
 }
 
 pub fn event(event: Event) -> Text {
@@ -58,6 +67,8 @@ pub fn event(event: Event) -> Text {
     :found_fork(point, trunk, branches) => "finds a fork {fork(point, trunk, branches)}"
     :renamed(label) => "takes the new identity {identity(label)}"
     :rescued(change, label) => "rescues {rescue(change, label)}"
+    :found_conflict(found) => "finds a conflict: {conflict(found)}"
+    :has_conflict(open) => "has a conflict: {conflict(open)}"
     :lost_message(to) => "sends {to} a message that's lost"
     :missed_message(from) => "is off, and misses a message from {from}"
     :showed(label, winners) => {

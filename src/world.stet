@@ -2,6 +2,7 @@
 // give the same events.
 import random
 import ./change { Change, Identity, Point, Tag }
+import ./conflicts { Conflict }
 import ./disk { Disk }
 import ./ledger { Breach, Ledger, Snapshot }
 import ./marks { Marks }
@@ -28,6 +29,8 @@ pub type News =
   | found_fork(Point, trunk: Identity, branches: List<Identity>)
   | renamed(Identity)
   | rescued(Change, label: Identity)
+  | found_conflict(Conflict)
+  | has_conflict(Conflict)
   | lost_message(to: Text)
   | missed_message(from: Text)
   | showed(Identity, settings: Map<Text, Change>)
@@ -142,6 +145,7 @@ fn World.apply(edit self, step: Step) {
     :show(laptop) => {
       @check_laptop(laptop)
       @tell(laptop, :showed(@disk(laptop).identity(), @disk(laptop).settings.winners))
+      for conflict in conflicts.open_on(@disk(laptop)) { @tell(laptop, :has_conflict(conflict)) }
     }
   }
 }
@@ -227,6 +231,10 @@ fn World.deliver(edit self, packet: Packet) {
 
   @events.append(news_of(receipt, node.disk, packet.from).map(news => Event { laptop, news }))
   @tell_if_renamed(laptop, identity)
+  for conflict in conflicts.list(@disk(laptop), receipt.hidden) {
+    @tell(laptop, :found_conflict(conflict))
+  }
+
   if take receipt.reply is some(message) {
     @send(Packet { from: laptop, to: packet.from, message })
   }
