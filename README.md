@@ -45,7 +45,7 @@ report those that are left, by key and then from the strongest edit down. To set
 the setting again, even to the value that's showing. Conflicts don't change the exit code.
 
 ## Scripts
-Each line is a step, and a line that starts with `#` is a comment. examples/ has three scripts, each
+Each line is a step, and a line that starts with `#` is a comment. examples/ has nine scripts, each
 with its output.
 
 | Step | What happens |

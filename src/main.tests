@@ -7,6 +7,18 @@ const restart_script: [u8] = embed "../examples/restart.txt"
 const restore_output: [u8] = embed "../examples/restore.out"
 const clone_output: [u8] = embed "../examples/clone.out"
 const restart_output: [u8] = embed "../examples/restart.out"
+const slow_clock_script: [u8] = embed "../examples/slow-clock.txt"
+const slow_clock_output: [u8] = embed "../examples/slow-clock.out"
+const removal_script: [u8] = embed "../examples/removal.txt"
+const removal_output: [u8] = embed "../examples/removal.out"
+const settle_script: [u8] = embed "../examples/settle.txt"
+const settle_output: [u8] = embed "../examples/settle.out"
+const three_way_script: [u8] = embed "../examples/three-way.txt"
+const three_way_output: [u8] = embed "../examples/three-way.out"
+const fast_clock_script: [u8] = embed "../examples/fast-clock.txt"
+const fast_clock_output: [u8] = embed "../examples/fast-clock.out"
+const late_message_script: [u8] = embed "../examples/late-message.txt"
+const late_message_output: [u8] = embed "../examples/late-message.out"
 
 fn with_tool(scene: fn()) { scenarios.run(main, autostart: false, scene) }
 
@@ -21,6 +33,12 @@ test "each example prints what's kept beside it" with scenarios {
     expect run_command("run -", input: restore_script) == printed(restore_output)
     expect run_command("run -", input: clone_script) == printed(clone_output)
     expect run_command("run -", input: restart_script) == printed(restart_output)
+    expect run_command("run -", input: slow_clock_script) == printed(slow_clock_output)
+    expect run_command("run -", input: removal_script) == printed(removal_output)
+    expect run_command("run -", input: settle_script) == printed(settle_output)
+    expect run_command("run -", input: three_way_script) == printed(three_way_output)
+    expect run_command("run -", input: fast_clock_script) == printed(fast_clock_output)
+    expect run_command("run -", input: late_message_script) == printed(late_message_output)
   })
 }
 
@@ -169,5 +187,25 @@ test "a removal can be wiped, and the word unset is an ordinary value" with scen
     expect output.contains("ann is ann, with no settings\n")
     expect output.contains("Edits wiped by a restore\n    ann#2 (font unset)\n\n")
     expect output.contains("Settings\n    font = unset\n\nEdits: 2 made, 1 kept, 1 wiped")
+  })
+}
+
+test "a conflict is open again if a restore wipes the edit that settled it" with scenarios {
+  with_tool(() => {
+    steps = """
+      laptop ann
+      laptop bob
+      set ann theme dark
+      set bob theme light
+      sync ann bob
+      backup ann before
+      set ann theme dark
+      restore ann before
+      """
+
+    expect run_command("run - --brief", input: steps) == printed(
+      "Edits: 3 made, 2 kept, 1 wiped by a restore\nForks: 0 found\nRescued edits: 0\n"
+        + "Conflicts: 1 open\nMessages: 7 sent, 0 lost, 0 repeated\n"
+    )
   })
 }

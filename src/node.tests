@@ -70,6 +70,16 @@ test "a fork renames the laptops on its branches, and not one that stopped short
   expect idle.disk.identity() == Identity { origin: "ann" }
 }
 
+test "a new winner can hide an edit that was already held, and a repeat hides nothing" {
+  var ann = Node.boot(Disk("ann"), 1), bob = Node.boot(Disk("bob"), 2)
+  ours = ann.set("theme", "dark", 1)
+  expect ann.receive(:delivery([bob.set("theme", "dark", 2)])).hidden.is_empty()
+
+  removal = Message.delivery([bob.set("theme", none, 3)])
+  expect ann.receive(removal).hidden == Set.of([ours.tag])
+  expect ann.receive(removal) == Receipt {}
+}
+
 test "the fleet that the proofs are about delivers edits, and forks once a disk is copied" {
   var fleet = Fleet {}
   fleet.set_up("ann", 1)
