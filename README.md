@@ -7,11 +7,14 @@ the laptop a new identity and rescues its edits, with a simulator to try them in
     stet build -o tmp/lapsync
     tmp/lapsync run examples/restore.txt
     tmp/lapsync random --seed 7
+    tmp/lapsync random --unsets 10 --skew 1000
     tmp/lapsync random --brief --restores 0 --clones 0 --crashes 20 --repeat 50
     tmp/lapsync script --seed 7 | tmp/lapsync run - --seed 7
 
 `run` plays a script, `random` plays a made-up one (`random --help` lists the mix), and `script`
-prints that one for you to edit. The same seed gives the same run. The first example tells this:
+prints that one for you to edit. The same seed gives the same run. `--unsets` adds removals, and
+with `--skew N` each new, cloned or restored laptop gets a clock that's up to N ticks fast or slow.
+The first example tells this:
 
     restore ann monday
     set ann volume 3

@@ -98,10 +98,13 @@ test "an empty script has nothing to report" with scenarios {
 test "a made-up run passes its audit, and its script plays the same way" (seed: u64)
     with scenarios {
   with_tool(() => {
-    played = run_command("random --seed {seed}")
+    mix = each("", " --unsets 10 --skew 4294967295")
+    played = run_command("random --seed {seed}{mix}")
     expect played.exit_code == 0
-    expect run_command("run - --seed {seed}", input: run_command("script --seed {seed}").stdout)
-      == played
+    expect run_command(
+      "run - --seed {seed}",
+      input: run_command("script --seed {seed}{mix}").stdout,
+    ) == played
   })
 }
 
@@ -116,7 +119,7 @@ test "crashes and faulty links alone never make a fork" (seed: u64) with scenari
 
 test "an option that's out of range is refused" with scenarios {
   with_tool(() => {
-    option = each("--laptops 1", "--loss 101", "--edits -1")
+    option = each("--laptops 1", "--loss 101", "--edits -1", "--unsets -1", "--skew 4294967296")
     expect run_command("random {option}").exit_code == 2
   })
 }
@@ -207,5 +210,30 @@ test "a conflict is open again if a restore wipes the edit that settled it" with
       "Edits: 3 made, 2 kept, 1 wiped by a restore\nForks: 0 found\nRescued edits: 0\n"
         + "Conflicts: 1 open\nMessages: 7 sent, 0 lost, 0 repeated\n"
     )
+  })
+}
+
+test "without removals or a skew, a seed gives the story that it always did" with scenarios {
+  with_tool(() => {
+    story = """
+      links loss 10 repeat 10 delay 3
+      laptop ann
+      backup ann ann-1
+      laptop bob
+      backup bob bob-1
+      set ann brightness 54
+      cut bob ann
+      set bob key-repeat 56
+      backup ann ann-2
+      restore ann ann-1
+      mend bob ann
+      clone ann cat
+      backup cat cat-1
+      sync bob ann
+      crash ann
+      """
+
+    mix = "--seed 7 --laptops 2 --edits 2 --syncs 1 --restores 1 --crashes 1"
+    expect run_command("script {mix}") == printed("{story}\n")
   })
 }

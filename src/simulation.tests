@@ -104,6 +104,10 @@ test "a made-up story prints what the model does" (seed: u64) {
   _ = checked_run(story.make_up(Mix { restores: 6, clones: 2 }, seed), seed)
 }
 
+test "a story with removals and wrong clocks prints what the model does" (seed: u64, skew: u32) {
+  _ = checked_run(story.make_up(Mix { restores: 6, delay: 9, unsets: 10, skew }, seed), seed)
+}
+
 test "the drawn runs reach every kind of news" {
   output = List.filled_by(20, seed => checked_run(wild_steps(u64(seed)), u64(seed))).join("")
   for news in [

@@ -9,6 +9,7 @@ type LaptopCount = u32 where it >= 2, "it takes two laptops to sync"
 pub data Mix {
   laptops: LaptopCount = 3,  // how many laptops to start with
   edits: u32 = 30,           // how many times a setting is changed
+  unsets: u32 = 0,           // how many times a setting is removed, besides the edits
   syncs: u32 = 30,           // how many meetings are started
   restores: u32 = 3,         // how many times a laptop is restored from one of its backups
   clones: u32 = 1,           // how many laptops are added by cloning
@@ -17,11 +18,12 @@ pub data Mix {
   loss: Percent = 10,        // the percentage of messages that are lost
   repeat: Percent = 10,      // the percentage of messages that arrive twice
   delay: u32 = 3,            // the most ticks that a message takes
+  skew: u32 = 0,             // the most ticks that a clock is wrong by
 }
 
 pub Mix is cli.Cli
 
-type Kind = change | sync | backup | restore | clone | crash | cut | mend
+type Kind = change | unset | sync | backup | restore | clone | crash | cut | mend
 
 type Laptop { name: Text, backups_made: Int = 0, is_off: Bool = false }
 
@@ -31,13 +33,14 @@ type Writer {
   laptops: List<Laptop> = [],
   cuts: Deque<(Text, Text)> = Deque(),  // The links that are down.
   cuts_left: Int,
+  skew: u32,
 }
 
 const names: List<Text> = ["ann", "bob", "cat", "dan", "eve", "fay", "gus", "hal"]
 const keys: List<Text> = ["brightness", "font", "key-repeat", "sleep-after", "volume", "zoom"]
 
 pub fn make_up(mix: Mix, seed: u64) -> List<Step> {
-  var writer = Writer { rng: random.new(seed), cuts_left: mix.cuts }
+  var writer = Writer { rng: random.new(seed), cuts_left: mix.cuts, skew: mix.skew }
   writer.steps.push(:links(Faults { loss: mix.loss, repeat: mix.repeat, delay: mix.delay }))
   for _ in 0..mix.laptops { writer.add_laptop(none) }
 
@@ -50,6 +53,7 @@ pub fn make_up(mix: Mix, seed: u64) -> List<Step> {
 fn Mix.count(self, kind: Kind) -> u32 {
   match kind {
     :change => @edits
+    :unset => @unsets
     :sync => @syncs
     :backup | :restore => @restores
     :clone => @clones
@@ -66,6 +70,10 @@ fn Writer.add(edit self, kind: Kind) {
       @wake(at)
       @steps.push(:set(name, keys[@rng.below(keys.size)], "{@rng.below(100)}"))
     }
+    :unset => {
+      @wake(at)
+      @steps.push(:unset(name, keys[@rng.below(keys.size)]))
+    }
     :sync => {
       @wake(at)
       @steps.push(:sync(name, @peer_of(at)))
@@ -73,6 +81,7 @@ fn Writer.add(edit self, kind: Kind) {
     :backup => @back_up(at)
     :restore => {
       @steps.push(:restore(name, backup_name(name, @rng.below(@laptops[at].backups_made))))
+      @skew_clock(name)
       @laptops[at].is_off = false
     }
     :clone => @add_laptop(name)
@@ -106,8 +115,15 @@ fn Writer.add_laptop(edit self, original: Text?) {
   at = @laptops.size
   name: Text = if at < names.size { names[at] } else { "pc{at + 1}" }
   @steps.push(if original is some(source) { :clone(source, name) } else { :laptop(name) })
+  @skew_clock(name)
   @laptops.push(Laptop { name })
   @back_up(at)
+}
+
+fn Writer.skew_clock(edit self, laptop: Str) {
+  if @skew > 0 {
+    @steps.push(:clock(laptop, @rng.between(-Int(@skew), @skew)))
+  }
 }
 
 fn Writer.back_up(edit self, at: Int) {

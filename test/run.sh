@@ -3,7 +3,7 @@
 set -eu
 
 expect_line() {
-  grep -qE -- "$1" out || { echo "expected '$1', but got: $(tail -n 4 out)"; exit 1; }
+  grep -qE -- "$1" out || { echo "expected '$1', but got: $(tail -n 5 out)"; exit 1; }
 }
 
 big="--laptops 8 --edits 10000 --syncs 10000 --crashes 300 --cuts 50 --loss 30 --repeat 30 --delay 40"
@@ -18,8 +18,20 @@ expect_line '^Rescued edits: [1-9]'
 expect_line '^Edits: 10000 made, 10000 kept, 0 wiped'
 expect_line '^Forks: 0 found'
 
+timeout 30 "$PROGRAM" random $big --restores 100 --clones 8 --unsets 2000 --skew 4294967295 > out
+expect_line '^Edits: 12000 made'
+expect_line ' finds a conflict: .* unset\) hides '
+
+# A message's conflicts must be found without visiting every setting.
+awk 'BEGIN {
+  print "laptop ann\nlaptop bob"
+  for (key = 0; key < 50000; key++) print "set ann", key, "on\nunset bob", key, "\nsync ann bob"
+}' > story
+timeout 30 "$PROGRAM" run story --brief > out
+expect_line '^Conflicts: 50000 open'
+
 # Each takes a few seconds at most, and would take minutes if its time grew with the count's square.
-for count in laptops edits syncs restores clones crashes cuts; do
+for count in laptops edits unsets syncs restores clones crashes cuts; do
   timeout 30 "$PROGRAM" random --brief --edits 1 "--$count" 120000 > out ||
     { echo "--$count 120000 failed, or took too long"; exit 1; }
 done
