@@ -34,6 +34,16 @@ pub data Change {
   replaces: Frozen<List<Tag>>,
 } where is_next(tag, follows)
 
+// Each of these tags stands for its session up to that number.
+pub spec fn covers(lasts: [Tag], tag: Tag) -> Bool {
+  any last in lasts { last.session == tag.session and tag.number <= last.number }
+}
+
+// Whether a change shows, by itself, that its laptop held another.
+pub spec fn Change.lists(self, tag: Tag) -> Bool {
+  covers(@replaces.value, tag) or tag.session == @tag.session and tag.number < @tag.number
+}
+
 // Numbers count up by one, and a session has no gaps.
 fn is_next(tag: Tag, point: Point) -> Bool {
   tag.number - 1 == last_number(point)

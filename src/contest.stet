@@ -1,21 +1,53 @@
 // Which of one setting's edits have been replaced, as far as a disk knows. A session is held
-// without gaps, and its edits of a setting replace each other in turn, so the last can stand for
-// them all.
-import ./change { Change, Session, Tag }
+// without gaps, and its edits of a setting replace each other in turn, so the last stands for all.
+import ./change { Change, Session, Tag, covers }
 import ./sessions { Sessions }
 
-pub data Contest {
-  // The edits that are held, and that no held edit replaces. The winner is one of them.
-  contenders: Map<Session, Tag> = Map(),
+pub type Contest {
+  // The edits that are held, and that no held edit replaces.
+  pub readonly contenders: Map<Session, Tag> = Map(),
   // This covers edits that aren't held too, since one can arrive after the edit that replaces it.
-  replaced: Sessions = Sessions {},
+  pub readonly replaced: Sessions = Sessions {},
   // What the disk has gained since it last edited the setting, for its next edit to list.
-  unlisted: Map<Session, Tag> = Map(),
+  pub unlisted: Map<Session, Tag> = Map(),
 }
+  claim every session, tag in @contenders { tag.session == session and not @replaced.covers(tag) }
+
+pub fn Contest.new() -> Contest { Contest {} }
+
+pub spec fn Contest.has_contender(self, tag: Tag) -> Bool { @contenders.get(tag.session) == tag }
 
 // Takes in an edit of this setting that has just been added to the history.
 pub fn Contest.enter(edit self, change: Change) {
-  for last in change.replaces.value {
+  claim every tag: Tag {
+    @replaced.covers(tag) == ((old @replaced).covers(tag) or covers(change.replaces.value, tag))
+  }
+
+  claim every tag: Tag {
+    is_displaced = tag.session == change.tag.session and not @replaced.covers(change.tag)
+    @has_contender(tag)
+      == (not @replaced.covers(tag)
+        and (tag == change.tag or (old self).has_contender(tag) and not is_displaced))
+  }
+
+  claim every session: Session {
+    @unlisted.get(session)
+      == if session == change.tag.session { change.tag } else { (old @unlisted).get(session) }
+  }
+
+  for at, last in change.replaces.value {
+    invariant every tag: Tag {
+      @replaced.covers(tag)
+        == ((old @replaced).covers(tag) or covers(change.replaces.value[..at], tag))
+    }
+
+    invariant every tag: Tag {
+      (@contenders.get(tag.session) == tag)
+        == ((old self).has_contender(tag) and not @replaced.covers(tag))
+    }
+
+    invariant every session, tag in @contenders { tag.session == session }
+
     if @replaced.covers(last) { continue }
     @replaced.last_numbers[last.session] = last.number
     if @contenders.get(last.session) is some(tag) and tag.number <= last.number {

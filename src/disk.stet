@@ -1,5 +1,5 @@
 // All that a laptop saves, and so all that a backup or a clone copies.
-import ./change { Change, Identity, Mark, Point, Session, Tag, last_number }
+import ./change { Change, Identity, Mark, Point, Session, Tag, covers, last_number }
 import ./contest { Contest }
 import ./history { History, precedes }
 import ./settings { Settings, outranks }
@@ -16,6 +16,27 @@ pub type Disk {
   claim every _, change in @history.changes {
     @settings.winners.get(change.key) is some(winner) and not outranks(change, winner)
   }
+  // A setting's contenders are exactly its edits that have no replacement.
+  claim every tag, change in @history.changes {
+    @contests.get(change.key) is some(contest)
+      and contest.has_contender(tag) == not @history.has_replacement(change)
+  }
+  claim every key, contest in @contests { is_drawn_from(contest, key, @history) }
+
+spec fn is_drawn_from(contest: Contest, key: Text, history: History) -> Bool {
+  (every _, tag in contest.contenders { history.changes.get(tag)?.key == key }) and every tag: Tag {
+    contest.replaced.covers(tag)
+      == any _, later in history.changes { later.key == key and covers(later.replaces.value, tag) }
+  }
+}
+
+// The edit is held, nothing here replaces it, and its value isn't the winner's.
+pub spec fn Disk.hides(self, tag: Tag) -> Bool {
+  opaque
+  @history.changes.get(tag) is some(change)
+    and not @history.has_replacement(change)
+    and change.value != @settings.value(change.key)
+}
 
 // Each laptop that's set up from scratch needs a name of its own.
 pub fn Disk.new(name: Str) -> Disk { Disk { head: :start(name) } }
@@ -89,19 +110,61 @@ fn next_tag(follows: Point, mark: Mark) -> Tag {
 
 // Returns whether the change was added to the history.
 pub fn Disk.keep(edit self, change: Change) -> Bool {
+  claim result
+    == (not (old @history).changes.has(change.tag) and (old @history).reaches(change.follows))
+  claim if result { @history.holds(change) } else { identical(self, old self) }
+  claim every tag: Tag {
+    tag == change.tag or @history.changes.get(tag) == (old @history).changes.get(tag)
+  }
+
+  claim @head == old @head
+
   if not @history.add(change) { return false }
+  prove every tag, _ in (old @history).changes {
+    tag.session != change.tag.session or tag.number < change.tag.number
+  }
+
+  prove every each: Change {
+    @history.has_replacement(each)
+      == ((old @history).has_replacement(each) or each.key == change.key and change.lists(each.tag))
+  }
+
   @settings.apply(change)
-  @contests.get_or_insert(change.key, Contest {}).enter(change)
+  @contests.get_or_insert(change.key, Contest()).enter(change)
+  prove @contests[change.key].has_contender(change.tag) == not @history.has_replacement(change)
+  prove every tag, each in (old @history).changes {
+    @contests[each.key].has_contender(tag) == not @history.has_replacement(each)
+  } by {
+    cases each.key == change.key
+  }
+
   true
 }
 
-// The edits of these settings that nothing here replaces, and whose values aren't the winners'.
 pub fn Disk.hidden_edits(self, keys: Set<Text>) -> Set<Tag> {
+  claim every tag: Tag {
+    result.has(tag) == (@hides(tag) and keys.has(@history.changes[tag].key))
+  }
+
   var hidden = Set<Tag>()
   for key in keys {
+    invariant every tag: Tag {
+      hidden.has(tag)
+        == (@hides(tag)
+          and keys.has(@history.changes[tag].key)
+          and not _rest.has(@history.changes[tag].key))
+    }
+
+    spec earlier = hidden
     contest = @contests.get(key) else continue
     winner = @settings.winners[key]
     for _, tag in contest.contenders {
+      invariant every each: Tag {
+        hidden.has(each)
+          == (earlier.has(each)
+            or @hides(each) and @history.changes[each].key == key and not _rest.has(each.session))
+      }
+
       if @history.changes[tag].value != winner.value { hidden.add(tag) }
     }
   }
@@ -121,4 +184,38 @@ pub proof fn settings_agree(ours: Disk, theirs: Disk, key: Text) {
   require ours.history.changes == theirs.history.changes
 
   claim ours.settings.value(key) == theirs.settings.value(key)
+}
+
+// They have the same conflicts too.
+pub proof fn conflicts_agree(ours: Disk, theirs: Disk, tag: Tag) {
+  require ours.history.changes == theirs.history.changes, ours.hides(tag)
+
+  spec key = ours.history.changes[tag].key
+  claim theirs.hides(tag) and ours.settings.winners[key] == theirs.settings.winners[key]
+
+  prove ours.history.holds(theirs.settings.winners[key])
+    and theirs.history.holds(ours.settings.winners[key])
+  prove ours.settings.winners[key].tag == theirs.settings.winners[key].tag
+  prove every _, change in theirs.history.changes { ours.history.holds(change) }
+}
+
+// An edit becomes hidden only when an edit of its setting arrives.
+pub proof fn only_rivals_hide(before: Disk, after: Disk, tag: Tag) {
+  require before.history.is_within(after.history)
+
+  claim if after.hides(tag) and not before.hides(tag) {
+    any _, rival in after.history.changes {
+      rival.key == after.history.changes[tag].key and not before.history.holds(rival)
+    }
+  }
+
+  if after.hides(tag) {
+    change = after.history.changes[tag]
+    winner = after.settings.winners[change.key]
+    if before.history.holds(change) and before.history.holds(winner) {
+      prove after.history.holds(before.settings.winners[change.key])
+      prove before.settings.winners[change.key].tag == winner.tag
+      prove before.hides(tag)
+    }
+  }
 }

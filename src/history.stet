@@ -80,6 +80,11 @@ pub spec fn precedes(changes: Map<Tag, Change>, tag: Tag, point: Point) -> Bool 
   change.tag == last and (last == tag or precedes(changes, tag, change.follows))
 }
 
+// A change here lists this one. In proofs/fleet, that's shown to mean just that one replaces it.
+pub spec fn History.has_replacement(self, change: Change) -> Bool {
+  any _, later in @changes { later.key == change.key and later.lists(change.tag) }
+}
+
 // Whether this point is past a fork, on the branch that starts with `first`.
 pub spec fn History.is_on_branch(self, point: Point, first: Tag) -> Bool {
   precedes(@changes, first, point) and @is_fork(@changes[first].follows)

@@ -1,7 +1,7 @@
 // The rules that each running laptop follows. They use no clock, network or randomness of their
 // own. Whoever hosts a node saves its disk after each call, and then sends the message.
 import ./change { Change, Mark, Point, Tag }
-import ./disk { Disk, goes_on_from }
+import ./disk { Disk, goes_on_from, only_rivals_hide }
 import ./history { History, is_in_order, is_renamed_by_forks, lines_agree, only_own_forks_rename }
 import ./sessions { Sessions }
 
@@ -11,7 +11,7 @@ part proofs/fleet, proofs/meeting
 // them may be lost, repeated or late, or arrive after a crash or a restore.
 pub type Message = hello(Sessions) | answer(Sessions, List<Change>) | delivery(List<Change>)
 
-spec fn carried(message: Message) -> [Change] {
+fn carried(message: Message) -> [Change] {
   match message {
     :hello(_) => []
     :answer(_, changes) | :delivery(changes) => changes
@@ -65,6 +65,11 @@ pub fn Node.receive(edit self, message: Message) -> Receipt {
   claim is_merge(old @disk.history, @disk.history, carried(message))
   claim are_new_changes(result.added, old @disk.history, @disk.history)
   claim are_new_forks(result.forks, old @disk.history, @disk.history)
+  claim every tag: Tag {
+    result.hidden.has(tag) == (@disk.hides(tag) and not (old @disk).hides(tag))
+  } by {
+    only_rivals_hide(old @disk, @disk, tag)
+  }
 
   claim if can_follow(carried(message), old @disk.history) {
     every change in carried(message) { @disk.history.changes.has(change.tag) }
@@ -102,18 +107,26 @@ pub fn Node.receive(edit self, message: Message) -> Receipt {
     :delivery(_) => result.reply is none
   }
 
-  match message {
+  // Conflicts are judged after the whole message, since one of its edits may replace another.
+  var keys = Set<Text>()
+  for change in carried(message) { keys.add(change.key) }
+  was_hidden = @disk.hidden_edits(keys)
+
+  var receipt = match message {
     :hello(theirs) => Receipt {
       reply: :answer(@disk.history.sessions, @disk.history.missing_from(theirs)),
     }
     :answer(theirs, changes) => {
-      var receipt = @merge(changes)
+      var merged = @merge(changes)
       missing = @disk.history.missing_from(theirs)
-      if not missing.is_empty() { receipt.reply = :delivery(missing) }
-      receipt
+      if not missing.is_empty() { merged.reply = :delivery(missing) }
+      merged
     }
     :delivery(changes) => @merge(changes)
   }
+
+  receipt.hidden = @disk.hidden_edits(keys).difference(was_hidden)
+  receipt
 }
 
 fn Node.merge(edit self, changes: [Change]) -> Receipt {
@@ -130,9 +143,6 @@ fn Node.merge(edit self, changes: [Change]) -> Receipt {
 
   claim result.reply is none and @disk.head == old @disk.head
 
-  // Conflicts are judged after the whole message, since one of its edits may replace another.
-  keys = Set.of(changes.map(change => copy change.key))
-  was_hidden = @disk.hidden_edits(keys)
   var receipt = Receipt {}
   for at, change in changes {
     invariant is_merge(old @disk.history, @disk.history, changes)
@@ -153,7 +163,6 @@ fn Node.merge(edit self, changes: [Change]) -> Receipt {
     if @disk.history.is_fork(change.follows) { receipt.forks.push_unique(change.follows) }
   }
 
-  receipt.hidden = @disk.hidden_edits(keys).difference(was_hidden)
   receipt
 }
 

@@ -14,6 +14,13 @@ pub fn meet(edit caller: Node, edit peer: Node) -> List<Point> {
   answer = peer.receive(caller.hello()).reply else panic("a hello is always answered")
   prove can_follow(carried(answer), caller.disk.history)
   receipt = caller.receive(answer)
+  prove answer is :answer(theirs, _)
+    and every tag: Tag { theirs.covers(tag) == peer.disk.history.changes.has(tag) }
+
+  prove every tag, change in caller.disk.history.changes {
+    peer.disk.history.changes.has(tag) or carried(receipt.reply else :delivery([])).has(change)
+  }
+
   delivery = receipt.reply else return receipt.forks
   prove can_follow(carried(delivery), peer.disk.history)
   receipt.forks + peer.receive(delivery).forks
