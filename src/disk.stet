@@ -1,14 +1,18 @@
 // All that a laptop saves, and so all that a backup or a clone copies.
 import ./change { Change, Identity, Mark, Point, Session, Tag, covers, last_number }
 import ./contest { Contest }
-import ./history { History, precedes }
+import ./history { History, adds_just, no_new_fork, only_forks_rename, precedes }
 import ./settings { Settings, outranks }
+
+part proofs/listing
+
+type Contests = Map<Text, Contest>
 
 pub type Disk {
   pub readonly history: History = History(),
   pub readonly settings: Settings = Settings(),
   pub readonly head: Point,  // Just after the last edit that was made on this disk.
-  contests: Map<Text, Contest> = Map(),
+  contests: Contests = Map(),
 }
   claim @history.reaches(@head)
   // Each setting shows the change to it that ranks highest in the history.
@@ -22,6 +26,7 @@ pub type Disk {
       and contest.has_contender(tag) == not @history.has_replacement(change)
   }
   claim every key, contest in @contests { is_drawn_from(contest, key, @history) }
+  claim misses_no_edit(@contests, @history, @head)
 
 spec fn is_drawn_from(contest: Contest, key: Text, history: History) -> Bool {
   (every _, tag in contest.contenders { history.changes.get(tag)?.key == key }) and every tag: Tag {
@@ -57,9 +62,16 @@ pub fn Disk.set(edit self, key: Str, value: Str?, mark: Mark, now: Int) -> Chang
   claim result.stamp == now
     or (old @settings).winners.get(key) is some(shown) and result.stamp - 1 == shown.stamp
 
+  // It replaces just the edits that the disk held.
+  claim lists_all_held(result, old @history, @history) and beats_all_held(result, old @history)
+
   // A laptop never forks a history that it knows of.
   claim every point: Point { @history.is_fork(point) == (old @history).is_fork(point) }
-  claim @identity() == result.made_as
+
+  claim @identity() == result.made_as by {
+    only_forks_rename(old @history, @history, result.follows)
+  }
+
   claim goes_on_from(old self, result) and @head == :after(result.tag)
   claim result.tag.session.mark == mark
 
@@ -77,9 +89,29 @@ pub fn Disk.set(edit self, key: Str, value: Str?, mark: Mark, now: Int) -> Chang
   }
 
   if not @keep(change) { panic("two boots drew the same session mark") }
+  proof no_new_fork(change, old @history, @history)
+  prove @history.is_fork(change.follows) == (old @history).followers.has(change.follows)
+  prove beats_all_held(change, old @history)
+  prove @settings.winners[key].tag == tag
+  prove @history.holds(@settings.winners[key])
   @head = :after(tag)
   @contests[key].unlisted = Map.of_pairs([(tag.session, tag)])
+  proof edit_lists_the_rest(change, old self, @history, @contests)
   change
+}
+
+// The edit lists only what was held before it. Each earlier edit of its setting is listed by it, or
+// by an edit that leads up to it.
+pub spec fn lists_all_held(change: Change, before: History, after: History) -> Bool {
+  opaque
+  (every tag: Tag { before.changes.has(tag) or not change.lists(tag) })
+    and every _, held in before.changes {
+      held.key != change.key or after.is_listed_up_to(held, :after(change.tag))
+    }
+}
+
+pub spec fn beats_all_held(change: Change, before: History) -> Bool {
+  every _, held in before.changes { held.key != change.key or held.stamp < change.stamp }
 }
 
 // An edit goes on from the disk's own last edit, under the identity that the disk had. If that
@@ -117,6 +149,10 @@ pub fn Disk.keep(edit self, change: Change) -> Bool {
     tag == change.tag or @history.changes.get(tag) == (old @history).changes.get(tag)
   }
 
+  claim every key: Text {
+    key == change.key or identical(@contests.get(key), (old @contests).get(key))
+  }
+
   claim @head == old @head
 
   if not @history.add(change) { return false }
@@ -131,6 +167,7 @@ pub fn Disk.keep(edit self, change: Change) -> Bool {
 
   @settings.apply(change)
   @contests.get_or_insert(change.key, Contest()).enter(change)
+  proof arrival_is_noted(change, old self, @history, @contests)
   prove @contests[change.key].has_contender(change.tag) == not @history.has_replacement(change)
   prove every tag, each in (old @history).changes {
     @contests[each.key].has_contender(tag) == not @history.has_replacement(each)

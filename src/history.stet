@@ -85,6 +85,13 @@ pub spec fn History.has_replacement(self, change: Change) -> Bool {
   any _, later in @changes { later.key == change.key and later.lists(change.tag) }
 }
 
+// A change on the line up to this point lists this one.
+pub spec fn History.is_listed_up_to(self, change: Change, point: Point) -> Bool {
+  any tag, later in @changes {
+    precedes(@changes, tag, point) and later.key == change.key and later.lists(change.tag)
+  }
+}
+
 // Whether this point is past a fork, on the branch that starts with `first`.
 pub spec fn History.is_on_branch(self, point: Point, first: Tag) -> Bool {
   precedes(@changes, first, point) and @is_fork(@changes[first].follows)
@@ -92,6 +99,12 @@ pub spec fn History.is_on_branch(self, point: Point, first: Tag) -> Bool {
 
 pub spec fn History.is_within(self, larger: History) -> Bool {
   every _, change in @changes { larger.holds(change) }
+}
+
+pub spec fn adds_just(change: Change, before: History, after: History) -> Bool {
+  not before.changes.has(change.tag) and after.holds(change) and every tag: Tag {
+    tag == change.tag or after.changes.get(tag) == before.changes.get(tag)
+  }
 }
 
 // Fresh session marks see to this.

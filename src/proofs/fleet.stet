@@ -2,8 +2,8 @@
 part of node
 
 import ../history {
-  are_tags_unique, forks_stay, last_branch_names, line_goes_on, line_is_straight, names_agree,
-  namesakes_are_rescued, precedes,
+  are_tags_unique, forks_stay, last_branch_names, line_goes_on, line_is_straight, listings_agree,
+  names_agree, namesakes_are_rescued, precedes,
 }
 
 // Nodes on the worst network that doesn't lie: any message that was ever sent can reach any node,
@@ -15,14 +15,21 @@ pub type Fleet {
   pub readonly edits: History = History(),  // Every edit that a user has made.
   pub readonly copied: Set<Text> = Set(),   // The origins whose disks have been copied.
   drawn_by: Map<Mark, Size> = Map(),        // The node that drew each mark.
+  // The history that each edit's laptop had just before it.
+  made_over: Map<Tag, History> = Map(),
 }
   // Nodes and messages hold only what users made, just as they made it. No other step is an edit.
   claim every node in @nodes { node.disk.history.is_within(@edits) }
   claim every message in @sent {
     every change in carried(message) { @edits.holds(change) }
   }
-  claim every method except [set] { identical(@edits, old @edits) }
+  claim every method except [set] {
+    identical(@edits, old @edits) and identical(@made_over, old @made_over)
+  }
   claim every _, change in @edits.changes { @edits.is_truly_named(change) }
+  claim every tag, change in @edits.changes {
+    @made_over.get(tag) is some(before) and was_made_over(change, before, @edits)
+  }
   // The edits that one node has made, in all of its boots, lie on one line.
   claim every at, node in @nodes { @drawn_by.get(node.mark) == at }
   claim every tag, _ in @edits.changes {
@@ -68,8 +75,11 @@ pub fn Fleet.set(edit self, at: Size, key: Str, value: Str?, now: Int) -> Change
 
   claim result.key == key and result.value == value
   claim is_merge(old @edits, @edits, [result])
+  claim identical(@made_over[result.tag], (old @nodes)[at].disk.history)
+  claim every tag, _ in (old @edits).changes { identical(@made_over[tag], (old @made_over)[tag]) }
 
   spec was = @nodes[at].disk
+  held = copy @nodes[at].disk.history
   change = @nodes[at].set(key, value, now)
   proof line_goes_on(was.history, @nodes[at].disk.history, was.head, change)
   prove not @edits.changes.has(change.tag) and @edits.reaches(change.follows)
@@ -80,7 +90,31 @@ pub fn Fleet.set(edit self, at: Size, key: Str, value: Str?, now: Int) -> Change
     names_agree(old @edits, @edits, each)
   }
 
+  @made_over[change.tag] = held
+  proof listings_agree(@nodes[at].disk.history, @edits, :after(change.tag))
+  prove was_made_over(change, was.history, @edits)
+  prove every tag, each in (old @edits).changes {
+    was_made_over(each, (old @made_over)[tag], @edits)
+  } by {
+    replacements_stay(each, (old @made_over)[tag], old @edits, @edits)
+  }
+
   change
+}
+
+spec fn was_made_over(change: Change, before: History, edits: History) -> Bool {
+  opaque
+  before.is_within(edits)
+    and lists_all_held(change, before, edits)
+    and beats_all_held(change, before)
+}
+
+proof fn replacements_stay(change: Change, before: History, edits: History, more: History) {
+  require was_made_over(change, before, edits), edits.holds(change), edits.is_within(more)
+
+  claim was_made_over(change, before, more)
+
+  listings_agree(edits, more, :after(change.tag))
 }
 
 pub fn Fleet.call(edit self, at: Size) {
@@ -164,4 +198,45 @@ pub proof fn every_namesake_is_rescued(fleet: Fleet, at: Size, a: Change, b: Cha
   names_agree(fleet.edits, history, a)
   names_agree(fleet.edits, history, b)  // Both are as truly named here as in the fleet's record.
   namesakes_are_rescued(history, a, b)
+}
+
+// An edit replaces every edit of its setting that its laptop held when it was made.
+pub spec fn Fleet.replaces(self, later: Change, change: Change) -> Bool {
+  later.key == change.key and @made_over.get(later.tag) is some(before) and before.holds(change)
+}
+
+// So what a node works out from the edits' short lists is the truth, whichever edits it lacks.
+pub proof fn replacements_are_exact(fleet: Fleet, at: Size, change: Change) {
+  require at < fleet.nodes.size, fleet.nodes[at].disk.history.holds(change)
+
+  spec history = fleet.nodes[at].disk.history
+  claim history.has_replacement(change)
+    == any _, later in history.changes { fleet.replaces(later, change) }
+
+  prove every tag, later in history.changes {
+    if later.key == change.key and later.lists(change.tag) { fleet.replaces(later, change) }
+  } by {
+    prove was_made_over(later, fleet.made_over[tag], fleet.edits)
+  }
+
+  prove every tag, later in history.changes {
+    if fleet.replaces(later, change) { history.has_replacement(change) }
+  } by {
+    prove was_made_over(later, fleet.made_over[tag], fleet.edits)
+    listings_agree(fleet.edits, history, :after(tag))
+    prove history.is_listed_up_to(change, :after(tag))
+  }
+}
+
+// An edit never beats or conflicts with one that replaces it, whatever the clocks say. It's on
+// neither side of a conflict, since it's neither the winner nor hidden.
+pub proof fn replaced_edits_stay_out(fleet: Fleet, at: Size, later: Change, change: Change) {
+  require at < fleet.nodes.size
+  require fleet.nodes[at].disk.history.holds(later), fleet.replaces(later, change)
+
+  spec disk = fleet.nodes[at].disk
+  claim disk.settings.winners[change.key] != change and not disk.hides(change.tag)
+
+  prove was_made_over(later, fleet.made_over[later.tag], fleet.edits)
+  if disk.history.holds(change) { replacements_are_exact(fleet, at, change) }
 }

@@ -30,6 +30,17 @@ pub proof fn lines_agree(ours: History, theirs: History, point: Point) {
   if point is :after(tag) { lines_agree(ours, theirs, ours.changes[tag].follows) }
 }
 
+// So they agree on what that line lists.
+pub proof fn listings_agree(ours: History, theirs: History, point: Point) {
+  require are_tags_unique(ours, theirs), ours.reaches(point), theirs.reaches(point)
+
+  claim every change: Change {
+    ours.is_listed_up_to(change, point) == theirs.is_listed_up_to(change, point)
+  }
+
+  lines_agree(ours, theirs, point)
+}
+
 // As a history grows, a point's identity changes exactly when its own branch turns out to fork.
 pub proof fn only_own_forks_rename(before: History, after: History, point: Point) {
   require before.is_within(after), before.reaches(point)
@@ -49,6 +60,31 @@ pub proof fn forks_stay(before: History, after: History, point: Point) {
   require before.is_within(after), before.is_fork(point)
 
   claim after.is_fork(point)
+}
+
+// It gains none by a change at the end of a branch, or at a fork.
+pub proof fn no_new_fork(change: Change, before: History, after: History) {
+  require adds_just(change, before, after)
+  require not before.followers.has(change.follows) or before.is_fork(change.follows)
+
+  claim every point: Point { after.is_fork(point) == before.is_fork(point) } by {
+    if before.is_fork(point) { forks_stay(before, after, point) }
+  }
+}
+
+// Without a new fork, nothing is renamed.
+pub proof fn only_forks_rename(before: History, after: History, point: Point) {
+  require before.is_within(after), before.reaches(point)
+  require every each: Point { after.is_fork(each) == before.is_fork(each) }
+  decreases last_number(point)
+
+  claim after.identity_at(point) == before.identity_at(point)
+
+  if point is :after(tag) {
+    follows = before.changes[tag].follows
+    prove after.is_fork(follows) == before.is_fork(follows)
+    only_forks_rename(before, after, follows)
+  }
 }
 
 // A line has one origin, and uses each number once.

@@ -1,0 +1,87 @@
+// Why an edit needn't list what its disk's earlier edits did.
+part of disk
+
+import ../history { line_goes_on, listings_agree }
+
+// Each edit has been listed on the disk's own line, or will be by its next edit of that setting.
+spec fn misses_no_edit(contests: Contests, history: History, head: Point) -> Bool {
+  opaque
+  (every key: Text, session: Session {
+    if unlisted(contests, key, session) is some(tag) {
+      tag.session == session and history.changes.has(tag)
+    }
+  })
+    and every tag, change in history.changes {
+      history.is_listed_up_to(change, head)
+        or unlisted(contests, change.key, tag.session) is some(last) and tag.number <= last.number
+    }
+}
+
+spec fn unlisted(contests: Contests, key: Text, session: Session) -> Tag? {
+  (try contests.get(key)).unlisted.get(session)
+}
+
+proof fn arrival_is_noted(change: Change, was: Disk, history: History, contests: Contests) {
+  require adds_just(change, was.history, history)
+  require every key: Text, session: Session {
+    unlisted(contests, key, session)
+      == if key == change.key and session == change.tag.session {
+        change.tag
+      } else {
+        unlisted(was.contests, key, session)
+      }
+  }
+
+  claim misses_no_edit(contests, history, was.head)
+
+  listings_agree(was.history, history, was.head)
+  prove every tag, _ in was.history.changes {
+    tag.session != change.tag.session or tag.number < change.tag.number
+  }
+}
+
+proof fn edit_lists_the_rest(change: Change, was: Disk, history: History, contests: Contests) {
+  require adds_just(change, was.history, history), was.history.reaches(change.follows)
+  require if was.head is :after(last) { precedes(was.history.changes, last, change.follows) }
+  require change.replaces.value == (was.contests.get(change.key)?.unlisted.values() else [])
+  require every key: Text, session: Session {
+    unlisted(contests, key, session)
+      == if key != change.key {
+        unlisted(was.contests, key, session)
+      } else if session == change.tag.session {
+        change.tag
+      } else {
+        none
+      }
+  }
+
+  claim misses_no_edit(contests, history, :after(change.tag))
+  claim lists_all_held(change, was.history, history)
+
+  line_goes_on(was.history, history, was.head, change)
+  prove precedes(history.changes, change.tag, :after(change.tag))
+  prove every last in change.replaces.value {
+    any session: Session { unlisted(was.contests, change.key, session) == last }
+  }
+
+  prove every last in change.replaces.value { was.history.changes.has(last) }
+  prove every tag: Tag {
+    was.history.sessions.covers(tag) or not covers(change.replaces.value, tag)
+  }
+
+  prove every session: Session {
+    if unlisted(was.contests, change.key, session) is some(last) { change.replaces.value.has(last) }
+  }
+
+  prove every _, held in was.history.changes {
+    if was.history.is_listed_up_to(held, was.head) {
+      history.is_listed_up_to(held, :after(change.tag))
+    }
+  }
+
+  prove every _, held in was.history.changes {
+    if held.key == change.key {
+      was.history.is_listed_up_to(held, was.head) or change.lists(held.tag)
+    }
+  }
+}
