@@ -20,7 +20,14 @@ pub fn open_on(disk: Disk) -> List<Conflict> {
     any tag, change in disk.history.changes { disk.hides(tag) and tells_of(conflict, change, disk) }
   }
 
-  list(disk, disk.hidden_edits(Set.of(disk.settings.winners.keys())))
+  hidden = disk.hidden_edits(Set.of(disk.settings.winners.keys()))
+  prove every tag, change in disk.history.changes {
+    hidden.has(tag)
+      or change.value == disk.settings.value(change.key)
+      or disk.history.has_replacement(change)
+  }
+
+  list(disk, hidden)
 }
 
 // By key, and within a key from the edit that would win to the one that would lose.

@@ -19,17 +19,7 @@ pub spec fn Contest.has_contender(self, tag: Tag) -> Bool { @contenders.get(tag.
 
 // Takes in an edit of this setting that has just been added to the history.
 pub fn Contest.enter(edit self, change: Change) {
-  claim every tag: Tag {
-    @replaced.covers(tag) == ((old @replaced).covers(tag) or covers(change.replaces.value, tag))
-  }
-
-  claim every tag: Tag {
-    is_displaced = tag.session == change.tag.session and not @replaced.covers(change.tag)
-    @has_contender(tag)
-      == (not @replaced.covers(tag)
-        and (tag == change.tag or (old self).has_contender(tag) and not is_displaced))
-  }
-
+  claim has_entered(change, old self, self)
   claim every session: Session {
     @unlisted.get(session)
       == if session == change.tag.session { change.tag } else { (old @unlisted).get(session) }
@@ -57,4 +47,19 @@ pub fn Contest.enter(edit self, change: Change) {
 
   if not @replaced.covers(change.tag) { @contenders[change.tag.session] = change.tag }
   @unlisted[change.tag.session] = change.tag
+}
+
+// What the edit lists is now replaced. Unless the edit is too, it takes over as its session's
+// contender.
+pub spec fn has_entered(change: Change, before: Contest, after: Contest) -> Bool {
+  (every tag: Tag {
+    after.replaced.covers(tag)
+      == (before.replaced.covers(tag) or covers(change.replaces.value, tag))
+  })
+    and every tag: Tag {
+      is_displaced = tag.session == change.tag.session and not after.replaced.covers(change.tag)
+      after.has_contender(tag)
+        == (not after.replaced.covers(tag)
+          and (tag == change.tag or before.has_contender(tag) and not is_displaced))
+    }
 }

@@ -4,7 +4,7 @@ import ./contest { Contest }
 import ./history { History, adds_just, no_new_fork, only_forks_rename, precedes }
 import ./settings { Settings, outranks }
 
-part proofs/listing
+part proofs/hiding, proofs/listing
 
 type Contests = Map<Text, Contest>
 
@@ -156,25 +156,10 @@ pub fn Disk.keep(edit self, change: Change) -> Bool {
   claim @head == old @head
 
   if not @history.add(change) { return false }
-  prove every tag, _ in (old @history).changes {
-    tag.session != change.tag.session or tag.number < change.tag.number
-  }
-
-  prove every each: Change {
-    @history.has_replacement(each)
-      == ((old @history).has_replacement(each) or each.key == change.key and change.lists(each.tag))
-  }
-
   @settings.apply(change)
   @contests.get_or_insert(change.key, Contest()).enter(change)
+  proof contests_keep_up(change, old self, @history, @contests)
   proof arrival_is_noted(change, old self, @history, @contests)
-  prove @contests[change.key].has_contender(change.tag) == not @history.has_replacement(change)
-  prove every tag, each in (old @history).changes {
-    @contests[each.key].has_contender(tag) == not @history.has_replacement(each)
-  } by {
-    cases each.key == change.key
-  }
-
   true
 }
 
@@ -221,38 +206,19 @@ pub proof fn settings_agree(ours: Disk, theirs: Disk, key: Text) {
   require ours.history.changes == theirs.history.changes
 
   claim ours.settings.value(key) == theirs.settings.value(key)
+  claim ours.settings.winners.get(key) == theirs.settings.winners.get(key)
+
+  if ours.settings.winners.get(key) is some(winner) { prove theirs.history.holds(winner) }
+  if theirs.settings.winners.get(key) is some(winner) { prove ours.history.holds(winner) }
+  prove ours.settings.winners.get(key)?.tag == theirs.settings.winners.get(key)?.tag
 }
 
 // They have the same conflicts too.
 pub proof fn conflicts_agree(ours: Disk, theirs: Disk, tag: Tag) {
   require ours.history.changes == theirs.history.changes, ours.hides(tag)
 
-  spec key = ours.history.changes[tag].key
-  claim theirs.hides(tag) and ours.settings.winners[key] == theirs.settings.winners[key]
+  claim theirs.hides(tag)
 
-  prove ours.history.holds(theirs.settings.winners[key])
-    and theirs.history.holds(ours.settings.winners[key])
-  prove ours.settings.winners[key].tag == theirs.settings.winners[key].tag
+  settings_agree(ours, theirs, ours.history.changes[tag].key)
   prove every _, change in theirs.history.changes { ours.history.holds(change) }
-}
-
-// An edit becomes hidden only when an edit of its setting arrives.
-pub proof fn only_rivals_hide(before: Disk, after: Disk, tag: Tag) {
-  require before.history.is_within(after.history)
-
-  claim if after.hides(tag) and not before.hides(tag) {
-    any _, rival in after.history.changes {
-      rival.key == after.history.changes[tag].key and not before.history.holds(rival)
-    }
-  }
-
-  if after.hides(tag) {
-    change = after.history.changes[tag]
-    winner = after.settings.winners[change.key]
-    if before.history.holds(change) and before.history.holds(winner) {
-      prove after.history.holds(before.settings.winners[change.key])
-      prove before.settings.winners[change.key].tag == winner.tag
-      prove before.hides(tag)
-    }
-  }
 }
