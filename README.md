@@ -66,7 +66,7 @@ with its output.
 | `cut LAPTOP PEER`, `mend LAPTOP PEER` | The link between the two goes down, or comes back. |
 | `links loss 10 repeat 20 delay 3` | From now on, 10% of messages are lost, 20% of the rest arrive twice, and each takes up to 3 ticks. |
 | `wait TICKS` | Time passes. Every other step takes one tick. |
-| `show LAPTOP` | Prints its identity and settings. |
+| `show LAPTOP` | Prints its identity, settings and conflicts. |
 
 ## How it works
 Each boot draws a random session mark, so a restored disk never goes on with an old session. A
@@ -75,8 +75,12 @@ their sessions, and send what the other lacks. Two changes that follow the same 
 that one is the last shared change. Each branch is then labeled after its own first change. The
 changes themselves are never rewritten.
 
-src/node.stet has the rules that a node follows, over disk, history, sessions, settings and change.
-The other modules are the simulator, from src/world.stet, and the command.
+A change also lists the edits of its setting that its disk has gained since it last edited that
+setting, by the last from each session. With the lists of the changes that lead up to it, that says
+what it replaces, without relying on a clock or on another laptop's edits having arrived.
+
+src/node.stet has the rules that a node follows, over disk, history, sessions, settings, contest and
+change. The other modules are the simulator, from src/world.stet, and the command.
 
 ## What's proved
 These hold of each call that returns, for any history and any message.
@@ -87,7 +91,11 @@ These hold of each call that returns, for any history and any message.
   makes no edit.
 - A setting never shows an edit that's stamped earlier than another that the laptop holds for it. A
   user's own edit shows at once, whatever the clock says. It's stamped with the time, or else just
-  after the value that it replaces.
+  after the value that it replaces. A removal is an edit in all of this.
+- An edit leaves its laptop with no conflict over that setting. After a message, a node reports
+  exactly the edits that are hidden and weren't before.
+- Each edit that a laptop holds has the winner's value, is replaced by another that it holds, or is
+  in its list of conflicts, beside the winner and under their present names. Nothing else is listed.
 - A node reports a fork exactly when a message leaves it with two different changes directly after
   the same point, at least one of them new. If it already holds a message's changes, it stays as it
   was and reports nothing. Its own edit never makes a new fork in its history.
@@ -100,7 +108,8 @@ These hold of each call that returns, for any history and any message.
   branch has since forked, the edit starts another.
 - An edit counts as rescued exactly when it's past a fork that comes after all those that its laptop
   knew it was past. This too assumes that session marks don't repeat.
-- Laptops that hold the same changes show the same settings, and label those changes alike.
+- Laptops that hold the same changes show the same settings, hide the same edits, and label those
+  changes alike.
 
 These hold of a whole fleet after any steps (src/proofs/fleet.stet), where any message that was sent
 can reach any laptop any number of times. They assume that session marks don't repeat, and that
@@ -112,6 +121,10 @@ each new laptop has a name of its own.
 - An undisturbed meeting leaves any two laptops with every change that either had.
 - If two different edits were made under one identity and number, each laptop that gets both counts
   both as rescued.
+- A laptop counts an edit as replaced exactly when it holds another edit of that setting whose laptop
+  held the first when it was made, whichever other edits it lacks.
+- On a laptop that holds an edit or a removal, none that it replaces wins or is in a conflict,
+  whatever the clocks say.
 
 The proofs stop at the nodes. That fleet runs their real code, but it isn't the simulator. Of the
 command, it's proved only that the report picks out each of a history's forks and rescued edits
@@ -120,25 +133,31 @@ once, and that the marks that are drawn start with different digits, until all o
 ## What's only tested
 - The simulator, and all that a run prints. On drawn runs with every kind of step and fault, each
   line is compared with a plain model (src/model.tests), including the forks, identities, rescued
-  and wiped edits, and totals. Only the examples check the order of the lines under a heading.
+  and wiped edits, removals, clocks, conflicts and totals. The model also checks the order and place
+  of the conflicts. Only the examples check the order of the other lines under a heading.
 - That a fleet ends in agreement once its links are mended, that no edit is lost but those that a
-  restore wiped, and that the latest edit in real time wins. The model checks these too.
+  restore wiped, and that the latest edit in real time wins if the clocks are right.
 - Scripts, made-up stories, exit codes and the audit.
 
 ## What's checked as it runs
 Every run is audited for laptops that disagree, edits that were lost, invented or not wiped, false
 and missed forks, and shared labels. The audit's record comes from the steps and the messages that
 arrive, and not from the disks. It takes a node's word for a new edit's tag, identity and stamp. It
-doesn't judge which edits count as rescued, or which value wins.
+doesn't judge which edits count as rescued or hidden, or which value wins, but the laptops have to
+agree on the winners and conflicts.
 
 A node checks on every edit that its session and number are unused in its history, and panics if not.
 It also panics if the value to beat has the largest possible stamp, which no script can bring about.
 
 ## Size
-The simulator keeps every laptop and backup in memory. With 16 laptops, 10,000 edits take under a
-second and 330 MB, and 100,000 take about 11 seconds and 3 GB.
+The simulator keeps every laptop and backup in memory. With 16 laptops, 10,000 edits take under two
+seconds and 350 MB, and 100,000 take about 19 seconds and 3 GB. If each of the 10,000 is to a
+different setting, they take 700 MB. With 100 laptops, they take 5 seconds and 950 MB.
 
 Each backup or restore copies a whole history, each meeting compares every session, and each message
 on its way holds its own copy of its changes. So thousands of those cost much more than their number
-suggests. 8,000 each of edits, syncs and restores take 10 seconds, and 4,000 edits with 4,000
+suggests. 8,000 each of edits, syncs and restores take 14 seconds, and 4,000 edits with 4,000
 meetings under way at once take 1.7 GB.
+
+A laptop that's restored and then catches up lists all that it gained in its next edit. Doing that
+2,000 times from one blank backup takes about 18 seconds.
