@@ -1,12 +1,11 @@
 # Notes
 
 ## Open questions
-- **Does an edit also replace what the edits that it replaces had replaced?** Only if its laptop held
-  those too, as the ticket words it. After a restore, a late message can bring an edit without the
-  older one that it replaced. If the user then edits, the older one is a conflict on any laptop that
-  holds it and lacks the one in between.
-- **Has a removal reached a laptop that had to ignore it?** No. Like any edit in a late message, it's
-  ignored if it follows one that a restore has removed, and takes effect at the next meeting.
+- **May I retire a laptop whose edits no other laptop has?** The ticket doesn't say, and rule 6 lets
+  only a restore lose an edit. So it goes ahead only if they reach another laptop later, by a message
+  that's on its way or by a restore of a backup. If one never does, the `retire` is a mistake:
+  `retiring ann would lose ann#1 (theme = dark), which no other laptop has`. A backup that's never
+  restored doesn't save an edit, just as it doesn't after a restore.
 
 ## Rules that must always hold
 1. If two different changes bear the same number, I keep both once their histories meet.
@@ -15,17 +14,21 @@
 4. A fork is reported at the last change that its branches share, and each branch gets an identity
    of its own, so that an identity and a number name only one change.
 5. Once all my laptops have met, they show the same settings and the same identities, in whatever
-   order they heard the news.
+   order they heard the news. Here and in rule 7, that's the laptops that I haven't retired.
 6. My edit takes effect on my laptop at once, and is never lost unless a restore wipes every copy.
 7. No edit of mine loses silently. Once all laptops have met, each kept edit has the winner's value,
    was replaced by a kept edit, or is listed as a conflict, alike on every laptop.
 8. An edit never beats or conflicts with one that replaces it, whatever the clocks, links and
    restores do. So once my removal reaches a restored laptop, the edits that it replaced stay removed.
+9. Once I retire a laptop, it never again sends a message or takes one in.
 
 ## Other rules that a user would notice
 - Of two edits to one setting, the later by its own laptop's clock wins, except that an edit always
   beats those that its laptop held. The loser stays in the history. So an edit made by a fast clock
   beats a later one made without seeing it, even if it comes back from a backup. That's a conflict.
+- An edit replaces only what its laptop held, and not what those edits had replaced. After a restore,
+  a late message can bring an edit without the older one that it replaced. If the user then edits,
+  the older one is a conflict on any laptop that holds it and lacks the one in between.
 - A tie goes to the higher change number, and then to the higher session mark.
 - Neither branch of a fork keeps the old identity. Each is named after its own first change.
 - A backup or a clone copies the disk and not the memory, so the copy boots and draws its own session
@@ -49,9 +52,15 @@
 - A fork that gains a branch is reported again, and counted once. One that restores have since wiped
   from every laptop still counts as found, and the total says how many of those there were.
 - A late message is ignored as far as its changes follow ones that a restore has since removed. The
-  next meeting brings them again.
+  next meeting brings them again. A removal that's ignored hasn't reached the laptop until then.
 - A cut stops messages as they're sent, and not those already on their way. A message that finds its
-  laptop off isn't counted among the lost.
+  laptop off or retired isn't counted among the lost. One that's sent to a retired laptop can still be
+  lost on the way, to a cut or a faulty link.
+- Whether a `retire` loses an edit is judged when the script ends, so any other mistake is reported
+  first, and over faulty links it can depend on the seed. The mistake is that of the last laptop to
+  hold the edit. If there are several, it's the first in the script, and names its oldest lost edit.
+- A retired laptop's disk is no longer a copy. If restores later take one of its edits off all the
+  laptops that are left, that edit is wiped by a restore.
 - A made-up story cuts only links that are up, and mends each before it ends, the oldest cut first.
 - A crash falls between a node's calls, and an edit is on disk before anything is sent.
 - A script with a mistake prints just the mistake and its line. Editing or starting a meeting on a
