@@ -48,7 +48,7 @@ report those that are left, by key and then from the strongest edit down. To set
 the setting again, even to the value that's showing. Conflicts don't change the exit code.
 
 ## Scripts
-Each line is a step, and a line that starts with `#` is a comment. examples/ has nine scripts, each
+Each line is a step, and a line that starts with `#` is a comment. examples/ has 13 scripts, each
 with its output.
 
 | Step | What happens |
@@ -62,6 +62,7 @@ with its output.
 | `clone LAPTOP NAME` | A new laptop boots from a copy of its disk. |
 | `crash LAPTOP` | It loses its memory, and misses messages until it boots. |
 | `restart LAPTOP` | It boots, whether it was on or off. |
+| `retire LAPTOP` | It leaves the fleet for good, whether it was on or off. Its edits, its backups and the messages that it has sent stay. No later step can name it, and the last laptop can't be retired. |
 | `clock LAPTOP OFFSET` | Its clock is now that many ticks ahead of the true time, from -4294967295 to 4294967295, and stamps its later edits. Crashes, restarts and restores leave it alone. A new laptop's or clone's is right. |
 | `cut LAPTOP PEER`, `mend LAPTOP PEER` | The link between the two goes down, or comes back. |
 | `links loss 10 repeat 20 delay 3` | From now on, 10% of messages are lost, 20% of the rest arrive twice, and each takes up to 3 ticks. |

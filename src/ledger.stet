@@ -38,6 +38,8 @@ pub fn Ledger.back_up(edit self, laptop: Str, backup: Str) { @backups[backup] = 
 
 pub fn Ledger.restore(edit self, laptop: Str, backup: Str) { @laptops[laptop] = @backups[backup] }
 
+pub fn Ledger.retire(edit self, laptop: Str) { _ = @laptops.swap_remove(laptop) }
+
 pub fn Ledger.set(edit self, laptop: Str, key: Str, value: Str?, saved: Change) {
   // It goes on past the edits that it has from another copy of its disk, as far as any fork.
   var follows = @laptops[laptop].head

@@ -19,6 +19,14 @@ const fast_clock_script: [u8] = embed "../examples/fast-clock.txt"
 const fast_clock_output: [u8] = embed "../examples/fast-clock.out"
 const late_message_script: [u8] = embed "../examples/late-message.txt"
 const late_message_output: [u8] = embed "../examples/late-message.out"
+const retire_script: [u8] = embed "../examples/retire.txt"
+const retire_output: [u8] = embed "../examples/retire.out"
+const retire_clone_script: [u8] = embed "../examples/retire-clone.txt"
+const retire_clone_output: [u8] = embed "../examples/retire-clone.out"
+const retire_backup_script: [u8] = embed "../examples/retire-backup.txt"
+const retire_backup_output: [u8] = embed "../examples/retire-backup.out"
+const retire_message_script: [u8] = embed "../examples/retire-message.txt"
+const retire_message_output: [u8] = embed "../examples/retire-message.out"
 
 fn with_tool(scene: fn()) { scenarios.run(main, autostart: false, scene) }
 
@@ -39,6 +47,10 @@ test "each example prints what's kept beside it" with scenarios {
     expect run_command("run -", input: three_way_script) == printed(three_way_output)
     expect run_command("run -", input: fast_clock_script) == printed(fast_clock_output)
     expect run_command("run -", input: late_message_script) == printed(late_message_output)
+    expect run_command("run -", input: retire_script) == printed(retire_output)
+    expect run_command("run -", input: retire_clone_script) == printed(retire_clone_output)
+    expect run_command("run -", input: retire_backup_script) == printed(retire_backup_output)
+    expect run_command("run -", input: retire_message_script) == printed(retire_message_output)
   })
 }
 
@@ -235,5 +247,85 @@ test "without removals or a skew, a seed gives the story that it always did" wit
 
     mix = "--seed 7 --laptops 2 --edits 2 --syncs 1 --restores 1 --crashes 1"
     expect run_command("script {mix}") == printed("{story}\n")
+  })
+}
+
+test "a retired laptop misses a message that arrives after the last step" with scenarios {
+  with_tool(() => {
+    steps = """
+      laptop ann
+      laptop bob
+      set bob theme dark
+      links loss 0 repeat 0 delay 9
+      sync bob ann
+      retire ann
+      """
+
+    output = """
+      laptop ann
+      laptop bob
+      set bob theme dark
+          bob saves bob#1
+      links loss 0 repeat 0 delay 9
+      sync bob ann
+      retire ann
+      (the links are mended, and all the laptops meet)
+          ann is retired, and misses a message from bob
+
+      Laptops
+          bob is bob
+
+      Settings
+          theme = dark
+
+      Edits: 1 made, 1 kept, 0 wiped by a restore
+      Forks: 0 found
+      Rescued edits: 0
+      Conflicts: 0 open
+      Messages: 1 sent, 0 lost, 0 repeated
+      """
+
+    expect run_command("run -", input: steps) == printed("{output}\n")
+  })
+}
+
+test "no step can name a retired laptop" with scenarios {
+  with_tool(() => {
+    step = each(
+      "laptop ann",
+      "set ann theme dark",
+      "unset ann theme",
+      "sync ann bob",
+      "sync bob ann",
+      "sync ann ann",
+      "backup ann monday",
+      "restore ann monday",
+      "clone ann cat",
+      "clone bob ann",
+      "crash ann",
+      "restart ann",
+      "retire ann",
+      "clock ann 5",
+      "cut ann bob",
+      "cut bob ann",
+      "mend ann bob",
+      "mend bob ann",
+      "show ann",
+    )
+
+    expect run_command("run -", input: "laptop ann\nlaptop bob\nretire ann\n{step}\n")
+      == refused("line 4: ann has been retired")
+  })
+}
+
+test "a retire needs a laptop, and can't take the last one" with scenarios {
+  with_tool(() => {
+    expect run_command("run -", input: "laptop ann\nlaptop bob\nretire bob\nretire ann\n")
+      == refused("line 4: ann is the last laptop")
+    expect run_command("run -", input: "laptop ann\nset ann theme dark\nretire ann")
+      == refused("line 3: ann is the last laptop")
+    expect run_command("run -", input: "laptop ann\nretire bob")
+      == refused("line 2: there's no laptop called bob")
+    expect run_command("run -", input: "retire") == refused("line 1: expected retire LAPTOP")
   })
 }

@@ -168,6 +168,7 @@ fn Model.apply(edit self, step: Step) {
     :clone(name, twin) => @boot(twin, @laptops[name].disk)
     :crash(name) => @laptops[name].is_on = false
     :restart(name) => @boot(name, @laptops[name].disk)
+    :retire(name) => @laptops.retain((each, _) => each != name)
     :clock(name, offset) => @offsets[name] = offset
     :cut(name, peer) => @cuts.append([(name, peer), (peer, name)])
     :mend(name, peer) =>
@@ -242,6 +243,10 @@ fn Model.tick(edit self) {
 
 fn Model.receive(edit self, letter: Letter) {
   name = letter.to
+  if not @laptops.has(name) {
+    return @news.push("{name} is retired, and misses a message from {letter.from}")
+  }
+
   if not @laptops[name].is_on {
     return @news.push("{name} is off, and misses a message from {letter.from}")
   }

@@ -16,6 +16,7 @@ const forms: List<Text> = [
   "clone LAPTOP NAME",
   "crash LAPTOP",
   "restart LAPTOP",
+  "retire LAPTOP",
   "clock LAPTOP OFFSET, from -4294967295 to 4294967295",
   "cut LAPTOP PEER",
   "mend LAPTOP PEER",
@@ -55,6 +56,7 @@ fn parse_step(words: [Str]) -> Step? {
     ["clone", laptop, name] => :clone(laptop, name)
     ["crash", laptop] => :crash(laptop)
     ["restart", laptop] => :restart(laptop)
+    ["retire", laptop] => :retire(laptop)
     ["clock", laptop, offset] => :clock(laptop, try Offset.of(try offset.to_int()))
     ["cut", laptop, peer] => :cut(laptop, peer)
     ["mend", laptop, peer] => :mend(laptop, peer)
@@ -91,6 +93,7 @@ pub fn format(step: Step) -> Text {
     :clone(laptop, name) => "clone {laptop} {name}"
     :crash(laptop) => "crash {laptop}"
     :restart(laptop) => "restart {laptop}"
+    :retire(laptop) => "retire {laptop}"
     :clock(laptop, offset) => "clock {laptop} {offset}"
     :cut(laptop, peer) => "cut {laptop} {peer}"
     :mend(laptop, peer) => "mend {laptop} {peer}"

@@ -8,6 +8,7 @@ const every_step = """
   clone ann twin
   crash ann
   restart ann
+  retire ann
   clock ann -4294967295
   clock ann 4294967295
   cut ann bob

@@ -41,5 +41,7 @@ fn explain(mistake: Mistake) -> Text {
     :branch_name(name) => "{name} could be mistaken for a branch's identity"
     :is_off(name) => "{name} has crashed, and needs a restart first"
     :own_peer(name) => "{name} has no link to itself"
+    :is_retired(name) => "{name} has been retired"
+    :last_laptop(name) => "{name} is the last laptop"
   }
 }

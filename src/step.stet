@@ -14,6 +14,7 @@ pub type Step =
   | clone(laptop: Text, name: Text)
   | crash(laptop: Text)
   | restart(laptop: Text)
+  | retire(laptop: Text)
   | clock(laptop: Text, offset: Offset)
   | cut(laptop: Text, peer: Text)
   | mend(laptop: Text, peer: Text)

@@ -71,6 +71,7 @@ pub fn event(event: Event) -> Text {
     :has_conflict(open) => "has a conflict: {conflict(open)}"
     :lost_message(to) => "sends {to} a message that's lost"
     :missed_message(from) => "is off, and misses a message from {from}"
+    :missed_for_good(from) => "is retired, and misses a message from {from}"
     :showed(label, winners) => {
       values = settings(winners)
       shown = if values.is_empty() { "no settings" } else { values.join(", ") }

@@ -11,7 +11,8 @@ import ./node { Node, Receipt }
 import ./step { Offset, Step }
 import ./words
 
-type Machine = running(Node) | off(Disk)
+// A retired laptop keeps just its name, so that no other can take it.
+type Machine = running(Node) | off(Disk) | retired
 
 pub type Mistake =
   | no_laptop(Text)
@@ -20,6 +21,8 @@ pub type Mistake =
   | branch_name(Text)
   | is_off(Text)
   | own_peer(Text)
+  | is_retired(Text)
+  | last_laptop(Text)
 
 pub data Event { laptop: Text, news: News }
 
@@ -33,6 +36,7 @@ pub type News =
   | has_conflict(Conflict)
   | lost_message(to: Text)
   | missed_message(from: Text)
+  | missed_for_good(from: Text)
   | showed(Identity, settings: Map<Text, Change>)
 
 pub type World {
@@ -41,6 +45,7 @@ pub type World {
   pub readonly ledger: Ledger = Ledger(),
   pub readonly found_forks: Set<Point> = Set(),  // Even those that are no longer on any disk.
   machines: Map<Text, Machine> = Map(),
+  retired_count: Int = 0,
   backups: Map<Text, Disk> = Map(),
   clocks: Map<Text, Offset> = Map(),  // A laptop that isn't here has the true time.
   marks: Marks,
@@ -51,7 +56,10 @@ pub fn World.new(seed: u64) -> World {
   World { network: Network(random.stream(seed, 1)), marks: Marks(random.stream(seed, 2)) }
 }
 
-pub fn World.names(self) -> List<Text> { @machines.keys() }
+// The laptops that are left, in the order that they were set up.
+pub fn World.names(self) -> List<Text> { @machines.keys().filter(name => not @is_retired(name)) }
+
+fn World.is_retired(self, laptop: Str) -> Bool { @machines.get(laptop) is some(:retired) }
 
 pub fn World.disk(self, laptop: Str) -> read Disk {
   require @machines.has(laptop)
@@ -59,6 +67,7 @@ pub fn World.disk(self, laptop: Str) -> read Disk {
   match @machines[laptop] {
     :running(node) => node.disk
     :off(disk) => disk
+    :retired => panic("a retired laptop has no disk")
   }
 }
 
@@ -128,6 +137,7 @@ fn World.apply(edit self, step: Step) {
       @check_laptop(laptop)
       @boot(laptop, @remove_disk(laptop))
     }
+    :retire(laptop) => @retire(laptop)
     :clock(laptop, offset) => {
       @check_laptop(laptop)
       @clocks[laptop] = offset
@@ -152,6 +162,7 @@ fn World.apply(edit self, step: Step) {
 
 fn World.check_laptop(self, laptop: Str) {
   if not @machines.has(laptop) { fail Mistake.no_laptop(laptop) }
+  if @is_retired(laptop) { fail Mistake.is_retired(laptop) }
 }
 
 fn World.check_link(self, laptop: Str, peer: Str) {
@@ -170,10 +181,12 @@ fn World.remove_disk(edit self, laptop: Str) -> Disk {
   match replace(edit @machines[laptop], :off(Disk(laptop))) {
     :running(node) => node.stop()
     :off(disk) => disk
+    :retired => panic("a retired laptop has no disk")
   }
 }
 
 fn World.add_laptop(edit self, name: Str, take disk: Disk) {
+  if @is_retired(name) { fail Mistake.is_retired(name) }
   if @machines.has(name) { fail Mistake.name_taken(name) }
   if words.looks_like_branch(name) { fail Mistake.branch_name(name) }
   @boot(name, disk)
@@ -188,6 +201,14 @@ fn World.restore(edit self, laptop: Str, backup: Str) {
   saved = @backups.get(backup) else fail Mistake.no_backup(backup)
   @boot(laptop, saved)
   @ledger.restore(laptop, backup)
+}
+
+fn World.retire(edit self, laptop: Str) {
+  @check_laptop(laptop)
+  if @machines.size - @retired_count == 1 { fail Mistake.last_laptop(laptop) }
+  @machines[laptop] = :retired
+  @retired_count += 1
+  @ledger.retire(laptop)
 }
 
 fn World.set(edit self, laptop: Str, key: Str, value: Str?) {
@@ -222,6 +243,7 @@ fn World.deliver_until(edit self, end: Int) {
 
 fn World.deliver(edit self, packet: Packet) {
   laptop = packet.to
+  if @is_retired(laptop) { return @tell(laptop, :missed_for_good(packet.from)) }
   :running(node) = edit @machines[laptop] else return @tell(laptop, :missed_message(packet.from))
   identity = node.disk.identity()
   receipt = node.receive(packet.message)

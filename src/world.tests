@@ -67,6 +67,17 @@ test "settling reaches a laptop that's off behind a cut link" {
   expect world.disk("bob").settings.value("theme") == "dark"
 }
 
+test "retiring takes a tick, and leaves the rest in the order that they were set up" {
+  var world = ann_and_bob()
+  _ = world.play([:laptop("cat"), :laptop("dan"), :crash("cat")])
+  expect world.run(:retire("bob")).is_empty() and world.now == 7
+  expect world.names() == ["ann", "cat", "dan"]
+  expect world.settle() == [
+    Event { laptop: "cat", news: :received("ann", 1) },
+    Event { laptop: "dan", news: :received("ann", 1) },
+  ]
+}
+
 test "the audit looks at every laptop" {
   var world = ann_and_bob()
   _ = world.play([:sync("ann", "bob"), :laptop("cat")])
