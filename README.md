@@ -47,6 +47,14 @@ A laptop tells of a conflict when a message brings it about. `show` lists those 
 report those that are left, by key and then from the strongest edit down. To settle one, set or unset
 the setting again, even to the value that's showing. Conflicts don't change the exit code.
 
+## Retiring a laptop
+Only a restore may lose an edit, so a `retire` that would lose one is a mistake:
+
+    line 4: retiring ann would lose ann#1 (theme = dark), which no other laptop has
+
+Sync or clone the laptop first, or restore its backup on another, before or after you retire it. A
+message that's on its way will do too, if it's taken in. A backup that's never restored won't.
+
 ## Scripts
 Each line is a step, and a line that starts with `#` is a comment. examples/ has 13 scripts, each
 with its output.

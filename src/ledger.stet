@@ -23,6 +23,8 @@ pub type Ledger {
   followers: Map<Place, List<Size>> = Map(),
   laptops: Map<Text, Contents> = Map(),
   backups: Map<Text, Contents> = Map(),
+  // The edits that last left a laptop when it was retired, and not by a restore, with its name.
+  retired_with: Map<Size, Text> = Map(),
   has_false_report: Bool = false,
 }
 
@@ -36,9 +38,15 @@ pub fn Ledger.clone(edit self, laptop: Str, name: Str) { @laptops[name] = @lapto
 
 pub fn Ledger.back_up(edit self, laptop: Str, backup: Str) { @backups[backup] = @laptops[laptop] }
 
-pub fn Ledger.restore(edit self, laptop: Str, backup: Str) { @laptops[laptop] = @backups[backup] }
+pub fn Ledger.restore(edit self, laptop: Str, backup: Str) {
+  for at in @laptops[laptop].held.iter() { _ = @retired_with.swap_remove(at) }
+  @laptops[laptop] = @backups[backup]
+}
 
-pub fn Ledger.retire(edit self, laptop: Str) { _ = @laptops.swap_remove(laptop) }
+pub fn Ledger.retire(edit self, laptop: Str) {
+  for at in @laptops[laptop].held.iter() { @retired_with[at] = laptop }
+  _ = @laptops.swap_remove(laptop)
+}
 
 pub fn Ledger.set(edit self, laptop: Str, key: Str, value: Str?, saved: Change) {
   // It goes on past the edits that it has from another copy of its disk, as far as any fork.
@@ -92,8 +100,22 @@ pub fn Ledger.edit_count(self) -> Size { @edits.size }
 
 // The edits that restores have taken off every laptop that had them.
 pub fn Ledger.wiped_edits(self) -> List<Change> {
-  @kept().complement(@edits.size).list().map(at => @edits[at].saved)
+  @gone().filter(at => not @retired_with.has(at)).map(at => @edits[at].saved)
 }
+
+// Each laptop that was retired as the last to hold some edits, with the oldest of them.
+pub fn Ledger.lost_by_retiring(self) -> Map<Text, Change> {
+  var lost = Map<Text, Change>()
+  for at in @gone() {
+    if @retired_with.get(at) is some(laptop) and not lost.has(laptop) {
+      lost[laptop] = @edits[at].saved
+    }
+  }
+
+  lost
+}
+
+fn Ledger.gone(self) -> List<Size> { @kept().complement(@edits.size).list() }
 
 // The edits that some laptop should have. This visits every laptop, so an audit calls it once.
 pub fn Ledger.kept(self) -> BitSet {

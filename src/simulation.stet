@@ -18,6 +18,7 @@ pub fn run(lines: [Line], seed: u64, is_brief: Bool) -> Outcome {
   }
 
   last_events = world.settle()
+  check_retirements(lines, world)
   if not is_brief {
     output.add(timeline_entry("(the links are mended, and all the laptops meet)", last_events))
     output.add("\n{report.details(world)}")
@@ -25,6 +26,18 @@ pub fn run(lines: [Line], seed: u64, is_brief: Bool) -> Outcome {
 
   output.add(report.totals(world))
   Outcome { output, breaches: world.audit() }
+}
+
+// Only a restore may lose an edit. This waits until the world has settled, since a message on its
+// way or a backup can still hand a retired laptop's edits on.
+fn check_retirements(lines: [Line], world: World) {
+  lost = world.ledger.lost_by_retiring()
+  for line in lines {
+    if line.step is :retire(name) and lost.get(name) is some(change) {
+      reason = "retiring {name} would lose {words.edit_made(change)}, which no other laptop has"
+      fail BadLine { number: line.number, reason }
+    }
+  }
 }
 
 fn timeline_entry(heading: Str, events: [Event]) -> Text {
