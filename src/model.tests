@@ -28,24 +28,33 @@ type Model {
   post: List<(Int, Letter)> = [],  // With the time that each is due.
   traffic: Traffic = Traffic {},
   news: List<Text> = [],
-  found: Set<Line> = Set(),  // What leads up to each fork that has been in the news.
+  found: Set<Line> = Set(),           // What leads up to each fork that has been in the news.
+  dropped_at: Map<Int, Int> = Map(),  // The last step that left no laptop with each edit.
 }
 
 // The lines that each step prints, then those of the last meetings, and the report's.
-pub data Told { timeline: List<List<Text>>, sections: Map<Text, List<Text>>, totals: Text }
+// None of them is printed if there's a mistake.
+pub data Told {
+  timeline: List<List<Text>>,
+  sections: Map<Text, List<Text>>,
+  totals: Text,
+  mistake: (Int, Text)? = none,  // The position of its step, and the reason.
+}
 
 pub fn play(steps: [Step], seed: u64) -> Told {
   var model = Model { link_rng: random.stream(seed, 1), mark_rng: random.stream(seed, 2) }
   var timeline = List<List<Text>>()
-  for step in steps {
+  for position, step in steps {
+    had = model.kept()
     model.apply(step)
+    for at in had.difference(model.kept()) { model.dropped_at[at] = position }
     for _ in 0..if step is :wait(ticks) { Int(ticks) } else { 1 } { model.tick() }
     timeline.push(replace(edit model.news, []))
   }
 
   model.settle()
   timeline.push(model.news)
-  model.report(timeline)
+  Told { ..model.report(timeline), mistake: model.first_loss(steps) }
 }
 
 fn Line.before_last(self) -> Line { Line { origin: @origin, edits: @edits[..@edits.size - 1] } }
@@ -296,8 +305,24 @@ fn Model.settle(edit self) {
   }
 }
 
+fn Model.kept(self) -> Set<Int> {
+  Set.of(@laptops.values().flat_map(laptop => laptop.disk.heard.keys()))
+}
+
+// Only a restore may be the step that loses an edit for good.
+fn Model.first_loss(self, steps: [Step]) -> (Int, Text)? {
+  kept = @kept()
+  lost = @dropped_at.keys().filter(at => {
+    not kept.has(at) and steps[@dropped_at[at]] is not :restore(_, _)
+  })
+
+  first = try lost.min_by(at => (@dropped_at[at], at))
+  :retire(name) = steps[@dropped_at[first]] else panic("no other step drops an edit")
+  (@dropped_at[first], "retiring {name} would lose {@as_made(first)}, which no other laptop has")
+}
+
 fn Model.report(self, timeline: [List<Text>]) -> Told {
-  kept = Set.of(@laptops.values().flat_map(laptop => laptop.disk.heard.keys()))
+  kept = @kept()
   wiped = List.filled_by(@edits.size, at => Int(at)).filter(at => not kept.has(at))
   forks = @forks(kept.keys(), kept)
   rescues = @rescues(kept.keys(), kept)

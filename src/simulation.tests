@@ -31,9 +31,18 @@ fn entries_of(output: Str) -> List<Entry> {
   entries.map(entry => Entry(entry.heading, entry.lines))
 }
 
-// Returns the output, after comparing all of it with the model's.
+fn numbered(steps: [Step]) -> List<Line> {
+  List.filled_by(steps.size, at => Line { number: at + 1, step: steps[at] })
+}
+
+// Returns the output or the mistake's reason, after comparing all of it with the model's.
 fn checked_run(steps: [Step], seed: u64) -> Text {
   told = model.play(steps, seed)
+  if told.mistake is some((at, reason)) {
+    expect run(numbered(steps), seed, is_brief: false) fails BadLine { number: at + 1, reason }
+    return reason
+  }
+
   var headings = steps.map(step => script.format(step))
   headings.push("(the links are mended, and all the laptops meet)")
   headings.append(told.sections.keys())
@@ -41,7 +50,7 @@ fn checked_run(steps: [Step], seed: u64) -> Text {
   expected =
     List.filled_by(headings.size, at => Entry(headings[at], bodies[at])) + entries_of(told.totals)
 
-  outcome = run(steps.map(step => Line { number: 1, step }), seed, is_brief: false)
+  outcome = run(numbered(steps), seed, is_brief: false)
   entries = entries_of(outcome.output)
   for at, entry in expected { expect entries.get(at) == entry }
   expect entries.size == expected.size and outcome.breaches.is_empty()
@@ -50,13 +59,13 @@ fn checked_run(steps: [Step], seed: u64) -> Text {
 
 // Unlike a story, this restores any laptop from any backup, copies disks that are off, and changes
 // the links while messages are on their way.
-fn wild_steps(seed: u64) -> List<Step> {
+fn wild_steps(seed: u64, may_retire: Bool = false) -> List<Step> {
   var rng = random.new(seed), names: List<Text> = ["ann", "bob"], off = Set<Text>()
   var steps: List<Step> = [:laptop("ann"), :laptop("bob"), :backup("ann", "0"), :backup("bob", "1")]
   for time in 0..135 {
     rng.shuffle(edit names)
     (name, peer) = (copy names[0], copy names[1])
-    step: Step = match rng.below(29) {
+    step: Step = match rng.below(if may_retire { 30 } else { 29 }) {
       0..=4 if not off.has(name) =>
         :set(name, "key{rng.below(3)}", "{if rng.below(2) == 0 { time } else { 0 }}")
       5 | 6 if not off.has(name) => :unset(name, "key{rng.below(3)}")
@@ -80,12 +89,22 @@ fn wild_steps(seed: u64) -> List<Step> {
       24 => :show(name)
       25 | 26 => :clock(name, rng.between(-20, 20))  // Close enough for stamps to tie.
       27 => :clock(name, rng.between(-1, 1) * 4_294_967_295)
+      29 => {
+        // Most users move to a clone first, or few runs would get past their retires.
+        if names.size == 2 or rng.below(3) > 0 {
+          steps.push(:clone(name, "pc{time}"))
+          names.push("pc{time}")
+        }
+
+        :retire(name)
+      }
       else => :restart(name)
     }
 
     match step {
       :laptop(added) | :clone(_, added) => names.push(added)
       :crash(_) => off.add(name)
+      :retire(_) => names.retain(each => each != name)
       :restart(_) | :restore(_, _) => off.swap_remove(name)
       else => {}
     }
@@ -93,11 +112,37 @@ fn wild_steps(seed: u64) -> List<Step> {
     steps.push(step)
   }
 
+  if may_retire and rng.below(4) == 0 { steps.push(:retire(names[0])) }  // This may leave just one.
   steps
 }
 
 test "a run with every kind of step prints what the model does" (seed: u64) {
   _ = checked_run(wild_steps(seed), seed)
+}
+
+test "a run that also retires laptops prints what the model does, or is refused alike" (seed: u64) {
+  _ = checked_run(wild_steps(seed, may_retire: true), seed)
+}
+
+test "without a restore, a run that retires laptops keeps every edit or is refused" (seed: u64) {
+  steps = wild_steps(seed, may_retire: true).map(step => {
+    if step is :restore(name, _) { Step.restart(name) } else { step }
+  })
+
+  outcome = run(numbered(steps), seed, is_brief: true) catch bad {
+    expect steps[bad.number - 1] is :retire(_)
+    return
+  }
+
+  made = steps.count(step => step is :set(_, _, _) | :unset(_, _))
+  expect outcome.output.starts_with("Edits: {made} made, {made} kept, 0 wiped")
+  expect outcome.breaches.is_empty()
+}
+
+test "the drawn runs that retire laptops reach both endings" {
+  outputs = List.filled_by(40, seed => checked_run(wild_steps(u64(seed), true), u64(seed)))
+  expect outputs.any(output => output.starts_with("retiring "))
+  expect outputs.any(output => output.contains("is retired, and misses a message"))
 }
 
 test "a made-up story prints what the model does" (seed: u64) {

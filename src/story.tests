@@ -10,6 +10,7 @@ test "a story has as many of each event as was asked for" (seed: u64) {
   expect steps.count(step => step is :clone(_, _)) == 4
   expect steps.count(step => step is :crash(_)) == 3
   expect steps.count(step => step is :cut(_, _)) == 2
+  expect not steps.any(step => step is :retire(_))
 }
 
 test "the usual story mends the link that it cuts" {
