@@ -30,6 +30,16 @@ awk 'BEGIN {
 timeout 30 "$PROGRAM" run story --brief > out
 expect_line '^Conflicts: 50000 open'
 
+# Retiring a laptop mustn't visit all the others.
+awk 'BEGIN {
+  print "laptop 0\nset 0 theme dark"
+  for (pc = 1; pc <= 120000; pc++) print "clone 0", pc
+  for (pc = 0; pc < 120000; pc++) print "retire", pc
+}' > story
+timeout 30 "$PROGRAM" run story > out
+expect_line '^    120000 is 0$'
+expect_line '^Edits: 1 made, 1 kept'
+
 # Each takes a few seconds at most, and would take minutes if its time grew with the count's square.
 for count in laptops edits unsets syncs restores clones crashes cuts; do
   timeout 30 "$PROGRAM" random --brief --edits 1 "--$count" 120000 > out ||
