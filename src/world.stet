@@ -51,6 +51,12 @@ pub type World {
   marks: Marks,
   events: List<Event> = [],  // Those of the step that's being taken.
 }
+  // Nothing boots a retired laptop, or gives its name to another.
+  claim every method {
+    every name: Text {
+      if (old self).is_retired(name) { @is_retired(name) }
+    }
+  }
 
 pub fn World.new(seed: u64) -> World {
   World { network: Network(random.stream(seed, 1)), marks: Marks(random.stream(seed, 2)) }
@@ -82,6 +88,16 @@ pub fn World.audit(self) -> List<Breach> {
 
 // Takes a step, which lasts one tick unless it's a wait, and delivers the messages that fall due.
 pub fn World.run(edit self, step: Step) -> List<Event> {
+  // A retire that goes ahead retires its laptop, and no other step retires any.
+  claim if succeeds {
+    every name: Text {
+      @is_retired(name) == ((old self).is_retired(name) or step == :retire(name))
+    }
+  }
+
+  claim never uses Network.send except [World.send]
+  claim never uses Node.receive except [World.deliver]
+
   @apply(step)
   @deliver_until(@now + if step is :wait(ticks) { Int(ticks) } else { 1 })
   replace(edit @events, [])
@@ -89,6 +105,9 @@ pub fn World.run(edit self, step: Step) -> List<Event> {
 
 // Ends every fault, boots the laptops that are off, and has everyone meet.
 pub fn World.settle(edit self) -> List<Event> {
+  claim never uses Network.send except [World.send]
+  claim never uses Node.receive except [World.deliver]
+
   names = @names()
   @network.heal()
   for name in names {
@@ -109,6 +128,10 @@ pub fn World.settle(edit self) -> List<Event> {
 }
 
 fn World.apply(edit self, step: Step) {
+  claim every name: Text {
+    @is_retired(name) == ((old self).is_retired(name) or succeeds and step == :retire(name))
+  }
+
   match step {
     :laptop(name) => {
       @add_laptop(name, Disk(name))
@@ -178,6 +201,8 @@ fn World.copy_disk(self, laptop: Str) -> Disk {
 
 // Stops a laptop and leaves it a blank disk, so that the real one can be put back without a copy.
 fn World.remove_disk(edit self, laptop: Str) -> Disk {
+  proved require not @is_retired(laptop)
+
   match replace(edit @machines[laptop], :off(Disk(laptop))) {
     :running(node) => node.stop()
     :off(disk) => disk
@@ -193,6 +218,8 @@ fn World.add_laptop(edit self, name: Str, take disk: Disk) {
 }
 
 fn World.boot(edit self, laptop: Str, take disk: Disk) {
+  proved require not @is_retired(laptop)
+
   @machines[laptop] = :running(Node.boot(disk, @marks.draw()))
 }
 
@@ -227,13 +254,19 @@ fn World.call(edit self, laptop: Str, peer: Str) {
 }
 
 fn World.send(edit self, take packet: Packet) {
+  proved require not @is_retired(packet.from)
+
   loss = Event { laptop: packet.from, news: :lost_message(packet.to) }
   if not @network.send(packet, @now) { @events.push(loss) }
 }
 
 // Moves the clock to `end`, delivering what's due before then, and any replies that are too.
 fn World.deliver_until(edit self, end: Int) {
+  claim every name: Text { @is_retired(name) == (old self).is_retired(name) }
+
   while @network.next_due() is some(due) and due < end {
+    invariant every name: Text { @is_retired(name) == (old self).is_retired(name) }
+
     @now = due
     @deliver(@network.take_next())
   }
@@ -242,6 +275,13 @@ fn World.deliver_until(edit self, end: Int) {
 }
 
 fn World.deliver(edit self, packet: Packet) {
+  claim every name: Text { @is_retired(name) == (old self).is_retired(name) }
+
+  // A retired laptop takes nothing in, and doesn't reply.
+  claim if (old self).is_retired(packet.to) {
+    Node.receive never called and identical(self, World { ..old self, events: @events })
+  }
+
   laptop = packet.to
   if @is_retired(laptop) { return @tell(laptop, :missed_for_good(packet.from)) }
   :running(node) = edit @machines[laptop] else return @tell(laptop, :missed_message(packet.from))

@@ -8,7 +8,8 @@ import ../history {
 
 // Nodes on the worst network that doesn't lie: any message that was ever sent can reach any node,
 // any number of times or never. A crash is a wait until the restart. A backup is a copy that takes
-// no step, and a restore is a copy of that, after which the old node takes none.
+// no step, and a restore is a copy of that, after which the old node takes none. Nor does a node
+// that has been retired.
 pub type Fleet {
   pub readonly nodes: List<Node> = [],
   pub readonly sent: List<Message> = [],
