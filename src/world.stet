@@ -265,8 +265,6 @@ fn World.deliver_until(edit self, end: Int) {
   claim every name: Text { @is_retired(name) == (old self).is_retired(name) }
 
   while @network.next_due() is some(due) and due < end {
-    invariant every name: Text { @is_retired(name) == (old self).is_retired(name) }
-
     @now = due
     @deliver(@network.take_next())
   }
