@@ -32,9 +32,10 @@ The first example tells this:
 
 `ann#2` is ann's second change. `ann@2.b8b133` is the branch of her history that starts at change 2,
 in the session whose mark starts with b8b133. At the end, the links are mended and all the laptops
-meet. The report then lists the forks, rescued edits and conflicts that they hold, and any edit that
-restores wiped from them all. The exit code is 0, or 1 if the run fails its audit, 2 for bad input,
-and 3 if the report or script couldn't be written. A closed pipe ends it quietly with 141.
+that haven't been retired meet. The report then lists the forks, rescued edits and conflicts that
+they hold, and any edit that restores wiped from them all. The exit code is 0, or 1 if the run fails
+its audit, 2 for bad input, and 3 if the report or script couldn't be written. A closed pipe ends it
+quietly with 141.
 
 ## Conflicts
 An edit *replaces* every edit of its setting that its laptop held when it was made. An edit is
@@ -135,17 +136,21 @@ each new laptop has a name of its own.
 - On a laptop that holds an edit or a removal, none that it replaces wins or is in a conflict,
   whatever the clocks say.
 
-The proofs stop at the nodes. That fleet runs their real code, but it isn't the simulator. Of the
-command, it's proved only that the report picks out each of a history's forks and rescued edits
-once, and that the marks that are drawn start with different digits, until all of those are used.
+That fleet runs the nodes' real code, but it isn't the simulator. Of the simulator and the command,
+only these are proved.
+- A `retire` that goes ahead retires its laptop, and no other step retires any. The laptop stays
+  retired, no message is sent in its name, and one that reaches it changes no laptop.
+- The report picks out each of a history's forks and rescued edits once.
+- The marks that are drawn start with different digits, until all of those are used.
 
 ## What's only tested
 - The simulator, and all that a run prints. On drawn runs with every kind of step and fault, each
   line is compared with a plain model (src/model.tests), including the forks, identities, rescued
   and wiped edits, removals, clocks, conflicts and totals. The model also checks the order and place
   of the conflicts. Only the examples check the order of the other lines under a heading.
-- That a fleet ends in agreement once its links are mended, that no edit is lost but those that a
-  restore wiped, and that the latest edit in real time wins if the clocks are right.
+- That the laptops that are left end in agreement once their links are mended, that no edit is lost
+  but those that a restore wiped, and that the latest edit in real time wins if the clocks are right.
+- Which `retire` steps are refused. The model checks those that would lose an edit, on drawn runs.
 - Scripts, made-up stories, exit codes and the audit.
 
 ## What's checked as it runs
@@ -170,3 +175,5 @@ meetings under way at once take 1.7 GB.
 
 A laptop that's restored and then catches up lists all that it gained in its next edit. Doing that
 2,000 times from one blank backup takes about 18 seconds.
+
+Cloning 120,000 laptops with one edit and retiring all but one takes under a second and 250 MB.
