@@ -93,55 +93,56 @@ src/node.stet has the rules that a node follows, over disk, history, sessions, s
 change. The other modules are the simulator, from src/world.stet, and the command.
 
 ## What's proved
-These hold of each call that returns, for any history and any message.
-- After a meeting in which no message is lost and nothing else happens, both laptops hold every
-  change that either had, whatever its number. This assumes that session marks don't repeat.
-- Booting leaves a disk as it was. A message drops and alters no change, and adds none but those
-  that it carries. A node replies only with changes that it holds, as they were made. So a restore
-  makes no edit.
-- A setting never shows an edit that's stamped earlier than another that the laptop holds for it. A
-  user's own edit shows at once, whatever the clock says. It's stamped with the time, or else just
-  after the value that it replaces. A removal is an edit in all of this.
-- An edit leaves its laptop with no conflict over that setting. After a message, a node reports
-  exactly the edits that are hidden and weren't before.
-- Each edit that a laptop holds has the winner's value, is replaced by another that it holds, or is
-  in its list of conflicts, beside the winner and under their present names. Nothing else is listed.
-- A node reports a fork exactly when a message leaves it with two different changes directly after
-  the same point, at least one of them new. If it already holds a message's changes, it stays as it
-  was and reports nothing. Its own edit never makes a new fork in its history.
-- Each branch of a fork is labeled after its own first change, and in one history an identity and a
-  number name only one change.
-- A message gives a laptop a new identity exactly when it shows that the laptop's last edit is past
-  a fork, later than any that it knew it was past. That identity is its own branch's. Any other
-  laptop keeps the one that it had, and none is renamed by a message that reports no fork.
-- An edit goes on from its laptop's own branch, under the identity that the laptop had. If that
-  branch has since forked, the edit starts another.
-- An edit counts as rescued exactly when it's past a fork that comes after all those that its laptop
-  knew it was past. This too assumes that session marks don't repeat.
-- Laptops that hold the same changes show the same settings, hide the same edits, and label those
-  changes alike.
+These are proved of the rules that each laptop follows, even if messages are lost, repeated or late.
+They assume that session marks never repeat, that each new laptop has a name of its own, and that no
+message is altered or forged. They don't rule out a panic. That the simulator gives those rules the
+right disks, messages and times, and prints their answers rightly, is only tested.
 
-These hold of a whole fleet after any steps (src/proofs/fleet.stet), where any message that was sent
-can reach any laptop any number of times. They assume that session marks don't repeat, and that
-each new laptop has a name of its own.
-- A fork is reported only in a history whose disk has been copied, so never in a fleet that only
-  restarts. Any two branches were started on different copies: a laptop doesn't fork from the edits
-  that it has made since its last restore.
-- Laptops and messages hold only edits that users made, just as they made them.
-- An undisturbed meeting leaves any two laptops with every change that either had.
+**Keeping edits**
+- After a meeting in which no message is lost and nothing else happens, both laptops hold every
+  edit that either had, even two with the same number.
+- Laptops and messages hold only edits that users made, just as they made them. A message takes no
+  edit off a laptop, and adds only those that it carries.
+- Booting leaves a disk as it was, so booting from a backup makes no edit.
+- Laptops that hold the same edits have the same settings and conflicts, and name those edits alike.
+
+**Winners and conflicts.** A removal counts as an edit.
+- Your edit shows on your laptop at once, whatever the clock says, and settles that setting's
+  conflicts there.
+- Of the edits that a laptop holds for a setting, one with the latest stamp wins. An edit is stamped
+  with its laptop's time, or just after the winner that it replaces if that's later. So a fast clock's
+  lead passes to later edits of that setting, and one of those can beat a newer edit (see REVIEWS.md).
+- A laptop knows exactly which of the edits that it holds are replaced by others that it holds. A
+  replaced edit never wins there, and is never in a conflict, whatever the clocks say.
+- Each edit that a laptop holds has the winner's value, is replaced by another that it holds, or is
+  listed as a conflict, beside the winner and under their present names. Nothing else is listed.
+- After a message, a laptop reports exactly the edits that are hidden and weren't before.
+
+**Forks**
+- A laptop reports a fork exactly when a message leaves it with two different edits at the same place
+  in a history, at least one of them new to it. Its own edit never makes a new fork on its disk.
+- If a laptop already holds all of a message's edits, it stays as it was and reports nothing.
+- The branches of a fork were each started on a different copy of a disk. So it takes a restore or a
+  clone to make one, and restarts and repeated messages never do.
+
+**Identities and rescues**
+- Each branch is named after its own first edit. On any one laptop, an identity and a number name
+  only one edit.
+- A message renames a laptop exactly when it shows that the last edit made on its disk is on a branch
+  that starts later than its present identity does. The laptop takes the name of the last such branch.
+  A message that reports no fork renames nobody.
+- An edit continues its laptop's branch, under the identity that the laptop had. If the laptop knows
+  that this branch ends in a fork, the edit starts another branch there.
+- An edit counts as rescued exactly when it's on a branch that starts later than any that its laptop
+  knew it was on.
 - If two different edits were made under one identity and number, each laptop that gets both counts
   both as rescued.
-- A laptop counts an edit as replaced exactly when it holds another edit of that setting whose laptop
-  held the first when it was made, whichever other edits it lacks.
-- On a laptop that holds an edit or a removal, none that it replaces wins or is in a conflict,
-  whatever the clocks say.
 
-That fleet runs the nodes' real code, but it isn't the simulator. Of the simulator and the command,
-only these are proved.
-- A `retire` that goes ahead retires its laptop, and no other step retires any. The laptop stays
-  retired, no message is sent in its name, and one that reaches it changes no laptop.
+**Of the simulator and the command,** only these are proved.
+- A `retire` that goes ahead retires its laptop for good, and no other step retires any. The laptop
+  sends no more messages, and one that reaches it changes no laptop.
 - The report picks out each of a history's forks and rescued edits once.
-- The marks that are drawn start with different digits, until all of those are used.
+- No two session marks start with the same six digits, until all 16,777,216 have been used.
 
 ## What's only tested
 - The simulator, and all that a run prints. On drawn runs with every kind of step and fault, each
@@ -149,7 +150,8 @@ only these are proved.
   and wiped edits, removals, clocks, conflicts and totals. The model also checks the order and place
   of the conflicts. Only the examples check the order of the other lines under a heading.
 - That the laptops that are left end in agreement once their links are mended, that no edit is lost
-  but those that a restore wiped, and that the latest edit in real time wins if the clocks are right.
+  but those that a restore wiped, and that the latest edit in real time wins if no clock has ever
+  been wrong.
 - Which `retire` steps are refused. The model checks those that would lose an edit, on drawn runs.
 - Scripts, made-up stories, exit codes and the audit.
 
