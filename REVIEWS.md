@@ -59,3 +59,69 @@ NOTES.md names each of these, and I saw each.
   a byte order mark, a stray CR, bad UTF-8, emoji, Persian, or `#` and `unset` as values.
 - 1,000 clones of one image, 2,000 restores of one backup, 10,000 restarts, two branches of 50,000
   edits, a 10 MB value, and 20,000 of the longest waits. Each took under 3 s with `--brief`.
+
+## 2027-01-08, a second review, at e278b86
+Two more bugs, both small. Neither loses an edit or changes a setting. The code is the same as in the
+review above, so its bugs and questions still stand.
+
+### Bugs
+**3. The totals leave out a wiped fork, if a new one starts at the same place.** Two laptops go back
+to one image, and fork again:
+
+    laptop ann
+    set ann font serif
+    backup ann image
+    clone ann bob
+    set ann theme dark
+    set bob theme light
+    sync ann bob
+    restore ann image
+    restore bob image
+    set ann volume 3
+    set bob zoom 2
+    sync ann bob
+
+- Right: `Forks: 2 found, 1 wiped by a restore`. NOTES.md says that a fork "that restores have since
+  wiped from every laptop still counts as found, and the total says how many of those there were".
+  It counts a fork that gains a branch once, but these two share no branch, and the first was gone
+  from every disk before the second began.
+- Seen: `Forks: 1 found`, and exit 0. The timeline tells of one fork into `ann@2.6ba285` and
+  `ann@2.73df73`, and another into `ann@2.b8b133` and `ann@2.e9d938`. The first nine lines alone give
+  `1 found, 1 wiped by a restore`. With `set ann x y` and `sync ann bob` after them, so that the second
+  fork starts one change later, the total is right.
+
+**4. A laptop and its clone that take turns to edit need over four minutes, where two new laptops
+need a second.** There are two boots in all, and no restore, fork or conflict:
+
+    awk 'BEGIN { print "laptop ann\nclone ann bob"; for (i = 0; i < 50000; i++)
+      print "set ann volume", i "\nsync ann bob\nset bob zoom", i "\nsync ann bob" }' |
+      tmp/main run - --brief
+
+- Right: seconds. With `laptop bob` in place of the clone, it takes 1.1 s and prints the same totals.
+  README.md gives 19 seconds for as many edits on 16 laptops.
+- Seen: 263 s. 10,000 edits take 1.5 s and 40,000 take 29 s, so only a long generated script meets
+  this. README.md warns that thousands of sessions are costly, but tells of a new one only at a boot.
+
+### For the owner to decide
+- **Should a fresh backup be enough to retire a laptop?** This is the open question in NOTES.md. With
+  two laptops, `set ann theme dark`, `backup ann last`, `retire ann` is refused as one that "would
+  lose" the edit, though the backup stays and holds it. So a script can't end with a laptop backed up
+  and handed in. Likewise, an edit that a restore leaves only in a backup is counted as wiped, with no
+  hint that it can be had back.
+
+### What I tried
+- Faulty links, which the first review had no model for. I wrote one, and compared every printed line
+  of 20,000 drawn scripts, with many restores, late messages and close clocks. It agreed on all,
+  including 5,049 refused retires. It counted forks by place, as the program does, and didn't check
+  the order among forks or among rescues.
+- Made-up stories: 3,000 seeds of the default mix, and 3,000 mixes with counts of 0 and extreme links
+  and skews. The model agreed, and `random`, `script | run` and `--brief` matched. Each of those mixes
+  gave the steps that it asked for, and none forked without a restore or a clone.
+- "Today's scripts print as before": on 500 stories, builds from before each of the last two tickets
+  print the same, apart from the lines about conflicts.
+- The gap in NOTES.md where a late message brings an edit without the one that it replaced. It lists
+  one more conflict, as the note says, and the right value wins.
+- Options at and past their limits, odd file names, closed input and output, and Unicode spaces and
+  invisible characters in values.
+- 1,000 laptops or clones with 10,000 meetings, 20,000 crashes, 1,000 restores among 100,000 edits, and
+  100 forks found late in a long history. Each took at most 17 s and 4 GB.
