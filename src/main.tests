@@ -27,6 +27,14 @@ const retire_backup_script: [u8] = embed "../examples/retire-backup.txt"
 const retire_backup_output: [u8] = embed "../examples/retire-backup.out"
 const retire_message_script: [u8] = embed "../examples/retire-message.txt"
 const retire_message_output: [u8] = embed "../examples/retire-message.out"
+const clock_put_right_script: [u8] = embed "../examples/clock-put-right.txt"
+const clock_put_right_output: [u8] = embed "../examples/clock-put-right.out"
+const later_removal_script: [u8] = embed "../examples/later-removal.txt"
+const later_removal_output: [u8] = embed "../examples/later-removal.out"
+const conflict_order_script: [u8] = embed "../examples/conflict-order.txt"
+const conflict_order_output: [u8] = embed "../examples/conflict-order.out"
+const hidden_edit_wins_script: [u8] = embed "../examples/hidden-edit-wins.txt"
+const hidden_edit_wins_output: [u8] = embed "../examples/hidden-edit-wins.out"
 
 fn with_tool(scene: fn()) { scenarios.run(main, autostart: false, scene) }
 
@@ -51,6 +59,16 @@ test "each example prints what's kept beside it" with scenarios {
     expect run_command("run -", input: retire_clone_script) == printed(retire_clone_output)
     expect run_command("run -", input: retire_backup_script) == printed(retire_backup_output)
     expect run_command("run -", input: retire_message_script) == printed(retire_message_output)
+  })
+}
+
+test "of the edits that nothing replaces, the latest by its own laptop's clock wins"
+    with scenarios {
+  with_tool(() => {
+    expect run_command("run -", input: clock_put_right_script) == printed(clock_put_right_output)
+    expect run_command("run -", input: later_removal_script) == printed(later_removal_output)
+    expect run_command("run -", input: conflict_order_script) == printed(conflict_order_output)
+    expect run_command("run -", input: hidden_edit_wins_script) == printed(hidden_edit_wins_output)
   })
 }
 
