@@ -15,10 +15,13 @@ pub type Disk {
   contests: Contests = Map(),
 }
   claim @history.reaches(@head)
-  // Each setting shows the change to it that ranks highest in the history.
-  claim every key, winner in @settings.winners { winner.key == key and @history.holds(winner) }
+  // Of a setting's edits that have no replacement, the one that ranks highest is showing.
+  claim every key, winner in @settings.winners {
+    winner.key == key and @history.holds(winner) and not @history.has_replacement(winner)
+  }
   claim every _, change in @history.changes {
-    @settings.winners.get(change.key) is some(winner) and not outranks(change, winner)
+    @history.has_replacement(change)
+      or @settings.winners.get(change.key) is some(winner) and not outranks(change, winner)
   }
   // A setting's contenders are exactly its edits that have no replacement.
   claim every tag, change in @history.changes {
@@ -51,16 +54,12 @@ pub fn Disk.identity(self) -> Identity { @history.identity_at(@head) }
 
 // Makes an edit during the boot that drew this mark. With no value, it removes the setting.
 pub fn Disk.set(edit self, key: Str, value: Str?, mark: Mark, now: Int) -> Change {
-  claim result.key == key and result.value == value and result.stamp >= now
+  claim result.key == key and result.value == value and result.stamp == now
   claim @settings.value(key) == value and @settings.winners.get(key) == result
   claim not (old @history).changes.has(result.tag) and @history.holds(result)
   claim every tag: Tag {
     tag == result.tag or @history.changes.get(tag) == (old @history).changes.get(tag)
   }
-
-  // It's stamped ahead of the clock only as far as it must be, or it could beat later edits.
-  claim result.stamp == now
-    or (old @settings).winners.get(key) is some(shown) and result.stamp - 1 == shown.stamp
 
   // It replaces just the edits that the disk held.
   claim lists_all_held(result, old @history, @history) and beats_all_held(result, old @history)
@@ -194,9 +193,9 @@ pub fn Disk.hidden_edits(self, keys: Set<Text>) -> Set<Tag> {
   hidden
 }
 
-// A setting never shows an older edit than one that the laptop holds for it.
+// A setting never shows an older edit than one that nothing on the laptop replaces.
 pub proof fn old_edits_stay_old(disk: Disk, change: Change) {
-  require disk.history.holds(change)
+  require disk.history.holds(change), not disk.history.has_replacement(change)
 
   claim disk.settings.winners[change.key].stamp >= change.stamp
 }

@@ -121,12 +121,14 @@ fn Model.forks(self, among: [Int], heard: Set<Int>) -> List<Text> {
   })
 }
 
-// The later stamp wins, then the higher number, and then the higher mark.
+// The later by its own clock wins, then the higher number, and then the higher mark.
 fn Edit.rank(self) -> (Int, Int, Text) { (@stamp, @line.edits.size, @mark) }
 
-// A setting's edits, from the one that wins to the one that loses.
+// A setting's edits that nothing here replaces, from the one that wins to the one that loses.
 fn Model.ranked(self, key: Str, heard: Set<Int>) -> List<Int> {
-  heard.keys().filter(at => @edits[at].key == key).sorted_by(at => @edits[at].rank()).reversed()
+  edits = heard.keys().filter(at => @edits[at].key == key)
+  standing = edits.filter(at => not edits.any(later => @replaces(later, at)))
+  standing.sorted_by(at => @edits[at].rank()).reversed()
 }
 
 fn Model.keys(self, heard: Set<Int>) -> List<Text> {
@@ -146,9 +148,7 @@ fn Model.replaces(self, later: Int, at: Int) -> Bool {
 fn Model.hidden(self, heard: Set<Int>) -> List<Int> {
   @keys(heard).flat_map(key => {
     ranked = @ranked(key, heard)
-    ranked.filter(at => {
-      @edits[at].value != @edits[ranked[0]].value and not ranked.any(later => @replaces(later, at))
-    })
+    ranked.filter(at => @edits[at].value != @edits[ranked[0]].value)
   })
 }
 
@@ -214,8 +214,7 @@ fn Model.set(edit self, name: Str, key: Str, value: Str?) {
   var line = copy onward.max_by(each => each.edits.size) else disk.own
   line.edits.push(@edits.size)
   known = disk.heard.union(Set.of([Int(@edits.size)]))
-  var stamp = @now + (@offsets.get(name) else 0)
-  for at in @ranked(key, disk.heard) { stamp = max(stamp, @edits[at].stamp + 1) }
+  stamp = @now + (@offsets.get(name) else 0)
   @edits.push(Edit { line, mark: @laptops[name].mark, stamp, key, value, known })
   @laptops[name].disk = Drive { own: line, heard: known }
   @news.push("{name} saves {@numbered(line, known)}")

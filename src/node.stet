@@ -46,7 +46,7 @@ pub fn Node.stop(take self) -> Disk {
 pub fn Node.set(edit self, key: Str, value: Str?, now: Int) -> Change {
   claim result.key == key and result.value == value and @disk.settings.value(key) == value
   claim not (old @disk.history).changes.has(result.tag) and @disk.history.holds(result)
-  claim result.tag.session.mark == @mark
+  claim result.tag.session.mark == @mark and result.stamp == now
   claim is_merge(old @disk.history, @disk.history, [result])
   claim every point: Point {
     @disk.history.is_fork(point) == (old @disk.history).is_fork(point)

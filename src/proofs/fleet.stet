@@ -74,7 +74,7 @@ pub fn Fleet.restart(edit self, at: Size, mark: Mark) {
 pub fn Fleet.set(edit self, at: Size, key: Str, value: Str?, now: Int) -> Change {
   require at < @nodes.size
 
-  claim result.key == key and result.value == value
+  claim result.key == key and result.value == value and result.stamp == now
   claim is_merge(old @edits, @edits, [result])
   claim identical(@made_over[result.tag], (old @nodes)[at].disk.history)
   claim every tag, _ in (old @edits).changes { identical(@made_over[tag], (old @made_over)[tag]) }
