@@ -1,11 +1,7 @@
 # Notes
 
 ## Open questions
-- **May I retire a laptop whose edits no other laptop has?** The ticket doesn't say, and rule 6 lets
-  only a restore lose an edit. So it goes ahead only if they reach another laptop later, by a message
-  that's on its way or by a restore of a backup. If one never does, the `retire` is a mistake:
-  `retiring ann would lose ann#1 (theme = dark), which no other laptop has`. A backup that's never
-  restored doesn't save an edit, just as it doesn't after a restore.
+None.
 
 ## Rules that must always hold
 1. If two different changes bear the same number, I keep both once their histories meet.
@@ -21,11 +17,12 @@
 8. An edit never beats or conflicts with one that replaces it, whatever the clocks, links and
    restores do. So once my removal reaches a restored laptop, the edits that it replaced stay removed.
 9. Once I retire a laptop, it never again sends a message or takes one in.
+10. Of the edits that nothing on my laptop replaces, the latest by its own laptop's clock wins,
+    whatever clocks made the edits before it.
 
 ## Other rules that a user would notice
-- Of two edits to one setting, the later by its own laptop's clock wins, except that an edit always
-  beats those that its laptop held. The loser stays in the history. So an edit made by a fast clock
-  beats a later one made without seeing it, even if it comes back from a backup. That's a conflict.
+- An edit that loses stays in the history. One from a fast clock can win even if it comes back from
+  a backup.
 - An edit replaces only what its laptop held, and not what those edits had replaced. After a restore,
   a late message can bring an edit without the older one that it replaced. If the user then edits,
   the older one is a conflict on any laptop that holds it and lacks the one in between.

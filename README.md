@@ -38,15 +38,20 @@ its audit, 2 for bad input, and 3 if the report or script couldn't be written. A
 quietly with 141.
 
 ## Conflicts
-An edit *replaces* every edit of its setting that its laptop held when it was made. An edit is
-*hidden* on a laptop if no edit there replaces it, and its value isn't the winner's. Two removals
-have the same value. Each hidden edit is one conflict, as in examples/clone.txt:
+An edit *replaces* every edit of its setting that its laptop held when it was made. Of the edits
+that a laptop holds and that none there replaces, the *winner* is the latest by what its own laptop's
+clock read. Each of the others is *hidden*, unless it has the winner's value. Two removals have the
+same value. Each hidden edit is one conflict, as in examples/clone.txt:
 
     ann@2.b8b133#2 (wallpaper = red desert) hides ann@2.6ba285#2 (wallpaper = misty hills)
 
 A laptop tells of a conflict when a message brings it about. `show` lists those that it has, and the
 report those that are left, by key and then from the strongest edit down. To settle one, set or unset
 the setting again, even to the value that's showing. Conflicts don't change the exit code.
+
+A wrong clock can still pick the wrong winner among edits that never saw each other. A fast clock's
+edit can beat a later one. A slow clock's edit can lose to an earlier one, even one that was hidden
+until then, as in examples/hidden-edit-wins.txt. Either way, that's a conflict.
 
 ## Retiring a laptop
 Only a restore may lose an edit, so a `retire` that would lose one is a mistake:
@@ -57,7 +62,7 @@ Sync or clone the laptop first, or restore its backup on another, before or afte
 message that's on its way will do too, if it's taken in. A backup that's never restored won't.
 
 ## Scripts
-Each line is a step, and a line that starts with `#` is a comment. examples/ has 13 scripts, each
+Each line is a step, and a line that starts with `#` is a comment. examples/ has 17 scripts, each
 with its output.
 
 | Step | What happens |
@@ -109,9 +114,9 @@ right disks, messages and times, and prints their answers rightly, is only teste
 **Winners and conflicts.** A removal counts as an edit.
 - Your edit shows on your laptop at once, whatever the clock says, and settles that setting's
   conflicts there.
-- Of the edits that a laptop holds for a setting, one with the latest stamp wins. An edit is stamped
-  with its laptop's time, or just after the winner that it replaces if that's later. So a fast clock's
-  lead passes to later edits of that setting, and one of those can beat a newer edit (see REVIEWS.md).
+- An edit is stamped with just what its laptop's clock read. Each setting that a laptop holds an
+  edit of has a winner, and no edit that's unreplaced there has a later stamp. How a tie goes is only
+  tested.
 - A laptop knows exactly which of the edits that it holds are replaced by others that it holds. A
   replaced edit never wins there, and is never in a conflict, whatever the clocks say.
 - Each edit that a laptop holds has the winner's value, is replaced by another that it holds, or is
@@ -162,8 +167,8 @@ arrive, and not from the disks. It takes a node's word for a new edit's tag, ide
 doesn't judge which edits count as rescued or hidden, or which value wins, but the laptops have to
 agree on the winners and conflicts.
 
-A node checks on every edit that its session and number are unused in its history, and panics if not.
-It also panics if the value to beat has the largest possible stamp, which no script can bring about.
+A node checks on every edit that its history neither holds nor replaces one with that session and
+number, and panics if it does. That would take a repeated session mark.
 
 ## Size
 The simulator keeps every laptop and backup in memory. With 16 laptops, 10,000 edits take under two

@@ -25,7 +25,7 @@ pub data Change {
   tag: Tag,
   follows: Point,
   made_as: Identity,  // The identity that its laptop had at the time.
-  stamp: Int,         // Orders the changes to one setting.
+  stamp: Int,         // What its laptop's clock read.
   key: Text,
   value: Text?,  // A removal has none.
   // It replaces every edit of its setting that its laptop held. To stay small, it lists just the

@@ -15,7 +15,7 @@ pub type Contest {
 
 pub fn Contest.new() -> Contest { Contest {} }
 
-pub spec fn Contest.has_contender(self, tag: Tag) -> Bool { @contenders.get(tag.session) == tag }
+pub fn Contest.has_contender(self, tag: Tag) -> Bool { @contenders.get(tag.session) == tag }
 
 // Takes in an edit of this setting that has just been added to the history.
 pub fn Contest.enter(edit self, change: Change) {

@@ -2,7 +2,7 @@
 import ./change { Change, Identity, Mark, Point, Session, Tag, covers, last_number }
 import ./contest { Contest }
 import ./history { History, adds_just, no_new_fork, only_forks_rename, precedes }
-import ./settings { Settings, outranks }
+import ./settings { Settings }
 
 part proofs/hiding, proofs/listing
 
@@ -20,8 +20,7 @@ pub type Disk {
     winner.key == key and @history.holds(winner) and not @history.has_replacement(winner)
   }
   claim every _, change in @history.changes {
-    @history.has_replacement(change)
-      or @settings.winners.get(change.key) is some(winner) and not outranks(change, winner)
+    @history.has_replacement(change) or @settings.beats(change)
   }
   // A setting's contenders are exactly its edits that have no replacement.
   claim every tag, change in @history.changes {
@@ -62,7 +61,7 @@ pub fn Disk.set(edit self, key: Str, value: Str?, mark: Mark, now: Int) -> Chang
   }
 
   // It replaces just the edits that the disk held.
-  claim lists_all_held(result, old @history, @history) and beats_all_held(result, old @history)
+  claim lists_all_held(result, old @history, @history)
 
   // A laptop never forks a history that it knows of.
   claim every point: Point { @history.is_fork(point) == (old @history).is_fork(point) }
@@ -81,21 +80,20 @@ pub fn Disk.set(edit self, key: Str, value: Str?, mark: Mark, now: Int) -> Chang
     tag,
     follows,
     made_as: @history.label_for(tag, follows),
-    stamp: @settings.next_stamp(key, now),
+    stamp: now,
     key,
     value,
     replaces: Frozen.of(@contests.get(key)?.unlisted.values() else []),
   }
 
-  if not @keep(change) { panic("two boots drew the same session mark") }
+  is_listed = @contests.get(key) is some(contest) and contest.replaced.covers(tag)
+  if is_listed or not @keep(change) { panic("two boots drew the same session mark") }
   proof no_new_fork(change, old @history, @history)
   prove @history.is_fork(change.follows) == (old @history).followers.has(change.follows)
-  prove beats_all_held(change, old @history)
-  prove @settings.winners[key].tag == tag
-  prove @history.holds(@settings.winners[key])
   @head = :after(tag)
   @contests[key].unlisted = Map.of_pairs([(tag.session, tag)])
   proof edit_lists_the_rest(change, old self, @history, @contests)
+  proof edit_stands_alone(change, old self, @history)
   change
 }
 
@@ -107,10 +105,6 @@ pub spec fn lists_all_held(change: Change, before: History, after: History) -> B
     and every _, held in before.changes {
       held.key != change.key or after.is_listed_up_to(held, :after(change.tag))
     }
-}
-
-pub spec fn beats_all_held(change: Change, before: History) -> Bool {
-  every _, held in before.changes { held.key != change.key or held.stamp < change.stamp }
 }
 
 // An edit goes on from the disk's own last edit, under the identity that the disk had. If that
@@ -155,9 +149,10 @@ pub fn Disk.keep(edit self, change: Change) -> Bool {
   claim @head == old @head
 
   if not @history.add(change) { return false }
-  @settings.apply(change)
   @contests.get_or_insert(change.key, Contest()).enter(change)
   proof contests_keep_up(change, old self, @history, @contests)
+  @settings.update(change, @contests[change.key], @history)
+  proof winners_keep_up(change, old self, @history, @contests[change.key], @settings)
   proof arrival_is_noted(change, old self, @history, @contests)
   true
 }
@@ -178,7 +173,7 @@ pub fn Disk.hidden_edits(self, keys: Set<Text>) -> Set<Tag> {
 
     spec earlier = hidden
     contest = @contests.get(key) else continue
-    winner = @settings.winners[key]
+    winner = @settings.winners.get(key) else continue
     for _, tag in contest.contenders {
       invariant every each: Tag {
         hidden.has(each)
@@ -207,8 +202,8 @@ pub proof fn settings_agree(ours: Disk, theirs: Disk, key: Text) {
   claim ours.settings.value(key) == theirs.settings.value(key)
   claim ours.settings.winners.get(key) == theirs.settings.winners.get(key)
 
-  if ours.settings.winners.get(key) is some(winner) { prove theirs.history.holds(winner) }
-  if theirs.settings.winners.get(key) is some(winner) { prove ours.history.holds(winner) }
+  if ours.settings.winners.get(key) is some(winner) { winner_stands(ours, theirs, winner) }
+  if theirs.settings.winners.get(key) is some(winner) { winner_stands(theirs, ours, winner) }
   prove ours.settings.winners.get(key)?.tag == theirs.settings.winners.get(key)?.tag
 }
 

@@ -105,6 +105,16 @@ test "an edit doesn't replace one that its laptop knew of only as replaced" {
   expect disk_of([first, third, second]).hidden_themes().is_empty()
 }
 
+test "an edit keeps its clock's stamp, and beats what it replaces in either order" (now: Int) {
+  var ann = Disk("ann"), bob = Disk("bob")
+  first = ann.set("theme", "dark", 1, each(50, Int.max_value()))
+  expect bob.keep(first)
+  second = bob.set("theme", "light", 2, now)
+
+  expect second.stamp == now and bob.settings.value("theme") == "light"
+  expect disk_of([second, first]).settings.value("theme") == "light"
+}
+
 test "what an edit lists doesn't grow with the edits and restarts before it" {
   var ann = Disk("ann"), bob = Disk("bob")
   for mark in 1..50 {

@@ -1,7 +1,7 @@
 // The rules that each running laptop follows. They use no clock, network or randomness of their
 // own. Whoever hosts a node saves its disk after each call, and then sends the message.
 import ./change { Change, Mark, Point, Tag }
-import ./disk { Disk, beats_all_held, goes_on_from, lists_all_held, only_rivals_hide }
+import ./disk { Disk, goes_on_from, lists_all_held, only_rivals_hide }
 import ./history { History, is_in_order, is_renamed_by_forks, lines_agree, only_own_forks_rename }
 import ./sessions { Sessions }
 
@@ -54,7 +54,6 @@ pub fn Node.set(edit self, key: Str, value: Str?, now: Int) -> Change {
 
   // It replaces all that the laptop held, and so settles the setting's conflicts.
   claim lists_all_held(result, old @disk.history, @disk.history)
-  claim beats_all_held(result, old @disk.history)
   claim every tag, change in @disk.history.changes { change.key != key or not @disk.hides(tag) }
 
   claim goes_on_from(old @disk, result)

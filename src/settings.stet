@@ -1,6 +1,8 @@
 // The value that each setting shows. Ranks never depend on identities or on when a change arrived,
 // so relabeling or resending an old change can't make it win.
 import ./change { Change }
+import ./contest { Contest }
+import ./history { History }
 
 // A removal stays among the winners, or the edits that it beat could come back.
 pub type Settings { pub readonly winners: Map<Text, Change> = Map() }
@@ -9,12 +11,66 @@ pub fn Settings.new() -> Settings { Settings {} }
 
 pub fn Settings.value(self, key: Str) -> Text? { @winners.get(key)?.value }
 
-// The stamp for a new edit. It beats the value that's showing, even if the clock has gone back.
-pub fn Settings.next_stamp(self, key: Str, now: Int) -> Int {
-  if @winners.get(key) is some(winner) { max(now, winner.stamp + 1) } else { now }
+// Takes in an edit that has just entered its setting's contest. Only a contender can win, so if the
+// edit replaces the winner with an earlier stamp, all the contenders are ranked again.
+pub fn Settings.update(edit self, change: Change, contest: Contest, history: History) {
+  proved require history.holds(change)
+  proved require every _, tag in contest.contenders { history.changes.get(tag)?.key == change.key }
+
+  claim has_updated(change, contest, history, old self, self)
+
+  if contest.has_contender(change.tag) { @apply(change) }
+  if @winners.get(change.key) is some(winner) and not contest.has_contender(winner.tag) {
+    _ = @winners.swap_remove(change.key)
+    for _, tag in contest.contenders {
+      invariant every key: Text {
+        key == change.key or @winners.get(key) == (old @winners).get(key)
+      }
+
+      invariant if @winners.get(change.key) is some(best) {
+        best.key == change.key and history.holds(best) and contest.has_contender(best.tag)
+      }
+
+      invariant every each, rival in contest.contenders {
+        _rest.has(each) or @beats(history.changes[rival])
+      }
+
+      @apply(history.changes[tag])
+    }
+  }
 }
 
-pub fn Settings.apply(edit self, change: Change) {
+// The winner of this edit's setting ranks at least as high as it does.
+pub spec fn Settings.beats(self, change: Change) -> Bool {
+  @winners.get(change.key) is some(winner) and not outranks(change, winner)
+}
+
+// The winner is a contender, and it beats the new edit and any contender that the old winner beat.
+pub spec fn has_updated(
+  change: Change,
+  contest: Contest,
+  history: History,
+  before: Settings,
+  after: Settings,
+) -> Bool {
+  (every key: Text {
+    key == change.key or after.winners.get(key) == before.winners.get(key)
+  })
+    and (if after.winners.get(change.key) is some(winner) {
+      contest.has_contender(winner.tag)
+        and (before.winners.get(change.key) == winner
+          or winner.key == change.key and history.holds(winner))
+    } else {
+      true
+    })
+    and every _, tag in contest.contenders {
+      if history.changes.get(tag) is some(rival) and (rival == change or before.beats(rival)) {
+        after.beats(rival)
+      }
+    }
+}
+
+fn Settings.apply(edit self, change: Change) {
   if @winners.get(change.key) is some(winner) and not outranks(change, winner) { return }
   @winners[change.key] = change
 }

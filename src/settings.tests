@@ -21,11 +21,3 @@ test "a tie is broken the same way in either order" {
 
   expect settings_of([dark, light]) == settings_of([light, dark])
 }
-
-test "a new edit is stamped after the value that's showing, whatever the clock says" {
-  settings = settings_of([change_at(:start("ann"), 1, stamp: 50)])
-
-  expect settings.next_stamp("theme", 70) == 70
-  expect settings.next_stamp("theme", 3) == 51
-  expect settings.next_stamp("font", 3) == 3
-}

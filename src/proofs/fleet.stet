@@ -2,8 +2,8 @@
 part of node
 
 import ../history {
-  are_tags_unique, forks_stay, last_branch_names, line_goes_on, line_is_straight, listings_agree,
-  names_agree, namesakes_are_rescued, precedes,
+  adds_just, are_tags_unique, forks_stay, last_branch_names, line_goes_on, line_is_straight,
+  listings_agree, names_agree, namesakes_are_rescued, precedes,
 }
 
 // Nodes on the worst network that doesn't lie: any message that was ever sent can reach any node,
@@ -18,6 +18,7 @@ pub type Fleet {
   drawn_by: Map<Mark, Size> = Map(),        // The node that drew each mark.
   // The history that each edit's laptop had just before it.
   made_over: Map<Tag, History> = Map(),
+  turns: Map<Tag, Size> = Map(),  // How many edits were made before each.
 }
   // Nodes and messages hold only what users made, just as they made it. No other step is an edit.
   claim every node in @nodes { node.disk.history.is_within(@edits) }
@@ -31,6 +32,7 @@ pub type Fleet {
   claim every tag, change in @edits.changes {
     @made_over.get(tag) is some(before) and was_made_over(change, before, @edits)
   }
+  claim are_in_turn(@turns, @made_over, @edits)
   // The edits that one node has made, in all of its boots, lie on one line.
   claim every at, node in @nodes { @drawn_by.get(node.mark) == at }
   claim every tag, _ in @edits.changes {
@@ -92,6 +94,8 @@ pub fn Fleet.set(edit self, at: Size, key: Str, value: Str?, now: Int) -> Change
   }
 
   @made_over[change.tag] = held
+  @turns[change.tag] = @turns.size
+  proof turns_go_on(change, old self, @turns, @made_over, @edits)
   proof listings_agree(@nodes[at].disk.history, @edits, :after(change.tag))
   prove was_made_over(change, was.history, @edits)
   prove every tag, each in (old @edits).changes {
@@ -103,11 +107,40 @@ pub fn Fleet.set(edit self, at: Size, key: Str, value: Str?, now: Int) -> Change
   change
 }
 
+// Each edit was made after all those that its laptop held.
+spec fn are_in_turn(turns: Map<Tag, Size>, made_over: Map<Tag, History>, edits: History) -> Bool {
+  opaque
+  (every tag, turn in turns { edits.changes.has(tag) and turn < turns.size })
+    and every tag, _ in edits.changes {
+      turns.get(tag) is some(turn)
+        and made_over.get(tag) is some(before)
+        and every held, _ in before.changes { turns.get(held) is some(earlier) and earlier < turn }
+    }
+}
+
+proof fn turns_go_on(
+  change: Change,
+  was: Fleet,
+  turns: Map<Tag, Size>,
+  made_over: Map<Tag, History>,
+  edits: History,
+) {
+  require adds_just(change, was.edits, edits)
+  require made_over.get(change.tag) is some(before) and before.is_within(was.edits)
+  require turns.get(change.tag) == was.turns.size
+  require was.turns.has(change.tag) or turns.size == was.turns.size + 1
+  require every tag: Tag {
+    tag == change.tag
+      or turns.get(tag) == was.turns.get(tag)
+        and identical(made_over.get(tag), was.made_over.get(tag))
+  }
+
+  claim are_in_turn(turns, made_over, edits)
+}
+
 spec fn was_made_over(change: Change, before: History, edits: History) -> Bool {
   opaque
-  before.is_within(edits)
-    and lists_all_held(change, before, edits)
-    and beats_all_held(change, before)
+  before.is_within(edits) and lists_all_held(change, before, edits)
 }
 
 proof fn replacements_stay(change: Change, before: History, edits: History, more: History) {
@@ -229,6 +262,24 @@ pub proof fn replacements_are_exact(fleet: Fleet, at: Size, change: Change) {
   }
 }
 
+// Edits never replace each other in a circle, so each setting that has an edit has a winner.
+pub proof fn every_setting_has_a_winner(fleet: Fleet, at: Size, change: Change) {
+  require at < fleet.nodes.size, fleet.nodes[at].disk.history.holds(change)
+  decreases fleet.turns.size - (fleet.turns.get(change.tag) else 0)
+
+  claim fleet.nodes[at].disk.settings.winners.has(change.key)
+
+  history = fleet.nodes[at].disk.history
+  replacements_are_exact(fleet, at, change)
+  prove every tag, later in history.changes {
+    if fleet.replaces(later, change) { fleet.nodes[at].disk.settings.winners.has(change.key) }
+  } by {
+    prove fleet.edits.holds(later)
+    prove fleet.turns[change.tag] < fleet.turns[tag] < fleet.turns.size
+    every_setting_has_a_winner(fleet, at, later)
+  }
+}
+
 // An edit never beats or conflicts with one that replaces it, whatever the clocks say. It's on
 // neither side of a conflict, since it's neither the winner nor hidden.
 pub proof fn replaced_edits_stay_out(fleet: Fleet, at: Size, later: Change, change: Change) {
@@ -238,6 +289,7 @@ pub proof fn replaced_edits_stay_out(fleet: Fleet, at: Size, later: Change, chan
   spec disk = fleet.nodes[at].disk
   claim disk.settings.winners[change.key] != change and not disk.hides(change.tag)
 
+  every_setting_has_a_winner(fleet, at, later)
   prove was_made_over(later, fleet.made_over[later.tag], fleet.edits)
   if disk.history.holds(change) { replacements_are_exact(fleet, at, change) }
 }

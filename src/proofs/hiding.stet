@@ -2,6 +2,7 @@
 part of disk
 
 import ../contest { has_entered }
+import ../settings { has_updated }
 
 proof fn contests_keep_up(change: Change, was: Disk, history: History, contests: Contests) {
   require adds_just(change, was.history, history), contests.has(change.key)
@@ -50,6 +51,44 @@ proof fn contests_keep_up(change: Change, was: Disk, history: History, contests:
   }
 }
 
+proof fn winners_keep_up(
+  change: Change,
+  was: Disk,
+  history: History,
+  contest: Contest,
+  settings: Settings,
+) {
+  require adds_just(change, was.history, history)
+  require has_updated(change, contest, history, was.settings, settings)
+  require every tag, each in history.changes {
+    each.key != change.key or contest.has_contender(tag) == not history.has_replacement(each)
+  }
+
+  claim every key, winner in settings.winners {
+    winner.key == key and history.holds(winner) and not history.has_replacement(winner)
+  }
+
+  claim every _, each in history.changes { history.has_replacement(each) or settings.beats(each) }
+
+  prove every each: Change {
+    history.has_replacement(each)
+      == (was.history.has_replacement(each) or each.key == change.key and change.lists(each.tag))
+  }
+}
+
+// One laptop's winner is in the running on another, unless that has more edits of its setting.
+proof fn winner_stands(ours: Disk, theirs: Disk, winner: Change) {
+  require ours.settings.winners.get(winner.key) == winner, theirs.history.holds(winner)
+  require every _, rival in theirs.history.changes {
+    rival.key != winner.key or ours.history.holds(rival)
+  }
+
+  claim theirs.settings.beats(winner)
+
+  prove not ours.history.has_replacement(winner)
+  prove not theirs.history.has_replacement(winner)
+}
+
 // An edit becomes hidden only when an edit of its setting arrives.
 pub proof fn only_rivals_hide(before: Disk, after: Disk, tag: Tag) {
   require before.history.is_within(after.history)
@@ -63,10 +102,27 @@ pub proof fn only_rivals_hide(before: Disk, after: Disk, tag: Tag) {
   if after.hides(tag) {
     change = after.history.changes[tag]
     winner = after.settings.winners[change.key]
-    if before.history.holds(change) and before.history.holds(winner) {
-      prove after.history.holds(before.settings.winners[change.key])
+    has_no_new_rival = every _, rival in after.history.changes {
+      rival.key != change.key or before.history.holds(rival)
+    }
+
+    if has_no_new_rival {
+      winner_stands(after, before, winner)
+      winner_stands(before, after, before.settings.winners[change.key])
       prove before.settings.winners[change.key].tag == winner.tag
       prove before.hides(tag)
     }
+  }
+}
+
+// A new edit is the only one of its setting that has no replacement.
+proof fn edit_stands_alone(change: Change, was: Disk, history: History) {
+  require adds_just(change, was.history, history), lists_all_held(change, was.history, history)
+  require not (was.contests.get(change.key) is some(contest)
+    and contest.replaced.covers(change.tag))
+
+  claim not history.has_replacement(change)
+  claim every _, held in was.history.changes {
+    held.key != change.key or history.has_replacement(held)
   }
 }
