@@ -409,3 +409,70 @@ test "a restore can still wipe an edit that a retired laptop once held" with sce
     expect result.stdout.contains("Edits: 1 made, 0 kept, 1 wiped by a restore\n")
   })
 }
+
+// Ann and her clone fork, just after the change that's in the backup `image`.
+const forked_image = """
+  laptop ann
+  set ann font serif
+  backup ann image
+  clone ann bob
+  set ann theme dark
+  set bob theme light
+  """
+
+test "a wiped fork is counted, though a new one starts at the same place" with scenarios {
+  with_tool(() => {
+    steps = """
+      sync ann bob
+      restore ann image
+      restore bob image
+      set ann volume 3
+      set bob zoom 2
+      sync ann bob
+      """
+
+    expect run_command("run - --brief", input: "{forked_image}\n{steps}") == printed(
+      "Edits: 5 made, 3 kept, 2 wiped by a restore\nForks: 2 found, 1 wiped by a restore\n"
+        + "Rescued edits: 2\nConflicts: 0 open\nMessages: 10 sent, 0 lost, 0 repeated\n"
+    )
+  })
+}
+
+test "two forks that share a branch count as one" with scenarios {
+  with_tool(() => {
+    steps = """
+      backup ann dark
+      sync ann bob
+      restore ann dark
+      restore bob image
+      set bob zoom 2
+      sync ann bob
+      """
+
+    expect run_command("run - --brief", input: "{forked_image}\n{steps}") == printed(
+      "Edits: 4 made, 3 kept, 1 wiped by a restore\nForks: 1 found\n"
+        + "Rescued edits: 2\nConflicts: 0 open\nMessages: 10 sent, 0 lost, 0 repeated\n"
+    )
+  })
+}
+
+test "two forks count as one once a third shares a branch with each" with scenarios {
+  with_tool(() => {
+    steps = """
+      sync ann bob
+      laptop cat
+      laptop dan
+      restore cat image
+      restore dan image
+      set cat volume 3
+      set dan zoom 2
+      sync cat dan
+      sync ann cat
+      """
+
+    expect run_command("run - --brief", input: "{forked_image}\n{steps}") == printed(
+      "Edits: 5 made, 5 kept, 0 wiped by a restore\nForks: 1 found\n"
+        + "Rescued edits: 4\nConflicts: 1 open\nMessages: 23 sent, 0 lost, 0 repeated\n"
+    )
+  })
+}
