@@ -28,7 +28,8 @@ type Model {
   post: List<(Int, Letter)> = [],  // With the time that each is due.
   traffic: Traffic = Traffic {},
   news: List<Text> = [],
-  found: Set<Line> = Set(),           // What leads up to each fork that has been in the news.
+  // The `branch_starts` of each fork that has been in the news.
+  found: List<Set<Int>> = [],
   dropped_at: Map<Int, Int> = Map(),  // The last step that left no laptop with each edit.
 }
 
@@ -106,6 +107,23 @@ fn Model.rescues(self, among: [Int], heard: Set<Int>) -> List<Text> {
 fn Model.trunks(self, among: [Int], heard: Set<Int>) -> Set<Line> {
   firsts = among.filter(at => @starts_branch(at, heard))
   Set.of(firsts.map(at => @edits[at].line.before_last()))
+}
+
+// For each of those forks, the edits that start all its branches.
+fn Model.branch_starts(self, among: [Int], heard: Set<Int>) -> List<Set<Int>> {
+  @trunks(among, heard).map(trunk => Set.of(@next_edits(trunk, heard)))
+}
+
+// Forks count as one if they share a branch, directly or through others.
+fn distinct_forks(forks: [Set<Int>]) -> List<Set<Int>> {
+  var distinct = List<Set<Int>>()
+  for fork in forks {
+    sharing = distinct.filter(other => other.has_any(fork))
+    distinct.retain(other => not other.has_any(fork))
+    distinct.push(fork.union(Set.of(sharing.flat_map(other => other.keys()))))
+  }
+
+  distinct
 }
 
 fn Model.forks(self, among: [Int], heard: Set<Int>) -> List<Text> {
@@ -271,7 +289,7 @@ fn Model.receive(edit self, letter: Letter) {
     @news.push("{name} gets {added.size.with_noun("change")} from {letter.from}")
   }
 
-  @found.add_all(@trunks(added, heard))
+  @found.append(@branch_starts(added, heard))
   for fork in @forks(added, heard) { @news.push("{name} finds a fork {fork}") }
   for rescue in @rescues(added, heard) { @news.push("{name} rescues {rescue}") }
   @tell_if_renamed(name, was)
@@ -335,10 +353,11 @@ fn Model.report(self, timeline: [List<Text>]) -> Told {
   sections["Conflicts"] = @conflicts(kept)
   sections.retain((_, lines) => not lines.is_empty())
 
-  gone = @found.difference(@trunks(kept.keys(), kept))
+  found = distinct_forks(@found + @branch_starts(kept.keys(), kept))
+  gone = found.filter(fork => fork.intersection(kept).size < 2)
   aside = if gone.is_empty() { "" } else { ", {gone.size} wiped by a restore" }
   totals = "Edits: {@edits.size} made, {kept.size} kept, {wiped.size} wiped by a restore\n"
-    + "Forks: {@found.size} found{aside}\nRescued edits: {rescues.size}\n"
+    + "Forks: {found.size} found{aside}\nRescued edits: {rescues.size}\n"
     + "Conflicts: {@hidden(kept).size} open\n"
     + "Messages: {@traffic.sent} sent, {@traffic.lost} lost, {@traffic.repeated} repeated\n"
   Told { timeline, sections, totals }

@@ -145,6 +145,34 @@ test "the drawn runs that retire laptops reach both endings" {
   expect outputs.any(output => output.contains("is retired, and misses a message"))
 }
 
+// Laptops keep going back to a few images, so that forks start, grow and are wiped at one place.
+fn reimaging_steps(seed: u64) -> List<Step> {
+  var rng = random.new(seed), names: List<Text> = ["ann", "bob", "cat", "dan"]
+  var steps: List<Step> = [:laptop("ann"), :set("ann", "font", "serif")]
+  for image in 0..2 { steps.push(:backup("ann", "{image}")) }
+  for name in names[1..] { steps.push(:clone("ann", name)) }
+  steps.push(:links(Faults { delay: u32(rng.below(2) * rng.below(8)) }))
+  for time in 0..80 {
+    rng.shuffle(edit names)
+    match rng.below(16) {
+      0..=4 => steps.push(:set(names[0], "font", "{time}"))
+      5..=9 => steps.push(:sync(names[0], names[1]))
+      10..=13 => steps.push(:restore(names[0], "{rng.below(2)}"))
+      14 => steps.push(:backup(names[0], "1"))
+      else => {
+        for name in names { steps.push(:restore(name, "0")) }
+        if rng.below(4) > 0 { steps.push(:backup("ann", "1")) }  // No old branch can come back.
+      }
+    }
+  }
+
+  steps
+}
+
+test "forks that come and go at one place are each counted once" (seed: u64) {
+  _ = checked_run(reimaging_steps(seed), seed)
+}
+
 test "a made-up story prints what the model does" (seed: u64) {
   _ = checked_run(story.make_up(Mix { restores: 6, clones: 2 }, seed), seed)
 }
