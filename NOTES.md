@@ -19,6 +19,7 @@ None.
 9. Once I retire a laptop, it never again sends a message or takes one in.
 10. Of the edits that nothing on my laptop replaces, the latest by its own laptop's clock wins,
     whatever clocks made the edits before it.
+11. Every fork that's reported is counted exactly once.
 
 ## Other rules that a user would notice
 - An edit that loses stays in the history. One from a fast clock can win even if it comes back from
@@ -46,8 +47,10 @@ None.
 - An identity is printed with the first six digits of a mark, so the simulator draws again if those
   have been used. Only after 16,777,216 boots does it use them a second time.
 - A laptop's name can't end as a branch's identity does, like `ann@2.b8b133`. `ann@home` is allowed.
-- A fork that gains a branch is reported again, and counted once. One that restores have since wiped
-  from every laptop still counts as found, and the total says how many of those there were.
+- A fork that gains a branch is reported again. Forks at one place count as one only if they share a
+  branch, directly or through other forks that are reported or listed there. One that restores have
+  since wiped from every laptop still counts as found, and the total says how many of those there
+  were, so found less wiped is the number listed under Forks.
 - A late message is ignored as far as its changes follow ones that a restore has since removed. The
   next meeting brings them again. A removal that's ignored hasn't reached the laptop until then.
 - A cut stops messages as they're sent, and not those already on their way. A message that finds its

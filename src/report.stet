@@ -34,11 +34,16 @@ pub fn totals(world: World) -> Text {
   made = world.ledger.edit_count()
   wiped = world.ledger.wiped_edits().size
   rescues = rescued(history).size
-  wiped_forks = world.found_forks.count(point => not history.is_fork(point))
+
+  // A listed fork can have a branch that no message told of, if its laptop's own edit started it.
+  listed = history.forks()
+  var found = copy world.found_forks
+  for point in listed { found.add(history, point) }
+  wiped_forks = found.count - listed.size
   aside = if wiped_forks == 0 { "" } else { ", {wiped_forks} wiped by a restore" }
 
   "Edits: {made} made, {history.changes.size} kept, {wiped} wiped by a restore\n"
-    + "Forks: {world.found_forks.size} found{aside}\n"
+    + "Forks: {found.count} found{aside}\n"
     + "Rescued edits: {rescues}\n"
     + "Conflicts: {conflicts.open_on(disk).size} open\n"
     + "Messages: {traffic.sent} sent, {traffic.lost} lost, {traffic.repeated} repeated\n"

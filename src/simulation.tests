@@ -236,6 +236,38 @@ test "an edit can outlive the fork that it was named after" {
   )
 }
 
+// Nor here. Cat starts a third branch, and a late message takes just that one to bob, who has a
+// fourth. So the two forks in the news share no branch, and only cat's disk ties them together.
+test "the fork that's listed can join two that were reported" {
+  text = """
+    laptop ann
+    backup ann image
+    clone ann bob
+    clone ann cat
+    set ann font 1
+    set bob font 2
+    sync ann bob
+    sync ann cat
+    set cat font 3
+    links loss 0 repeat 0 delay 100
+    sync bob cat
+    restore bob image
+    set bob font 4
+    wait 40
+    cut bob cat
+    wait 200
+    restore bob image
+    """
+
+  (ending, total) = each(
+    ("restore ann image\nrestore cat image", "Forks: 2 found, 2 wiped by a restore\n"),
+    ("retire ann\nretire bob", "Forks: 1 found\n"),
+  )
+
+  steps = script.parse("{text}\n{ending}").map(line => copy line.step)
+  expect checked_run(steps, 1).contains(total)
+}
+
 test "no name makes a new laptop's identity print like a branch's" (first: Tag) {
   origin = each("ann", "ann@home", "@")
   name = words.identity(Identity { origin, branch: first })

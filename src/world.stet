@@ -9,6 +9,7 @@ import ./marks { Marks }
 import ./network { Network, Packet }
 import ./node { Node, Receipt }
 import ./step { Offset, Step }
+import ./tally { Tally }
 import ./words
 
 // A retired laptop keeps just its name, so that no other can take it.
@@ -43,7 +44,7 @@ pub type World {
   pub readonly now: Int = 0,
   pub readonly network: Network,
   pub readonly ledger: Ledger = Ledger(),
-  pub readonly found_forks: Set<Point> = Set(),  // Even those that are no longer on any disk.
+  pub readonly found_forks: Tally = Tally(),  // Even those that are no longer on any disk.
   machines: Map<Text, Machine> = Map(),
   retired_count: Int = 0,
   backups: Map<Text, Disk> = Map(),
@@ -286,8 +287,10 @@ fn World.deliver(edit self, packet: Packet) {
   identity = node.disk.identity()
   receipt = node.receive(packet.message)
   if packet.message is :answer(_, changes) | :delivery(changes) { @ledger.deliver(laptop, changes) }
-  for point in receipt.forks { @ledger.report_fork(laptop, point) }
-  @found_forks.extend(receipt.forks)
+  for point in receipt.forks {
+    @ledger.report_fork(laptop, point)
+    @found_forks.add(node.disk.history, point)
+  }
 
   @events.append(news_of(receipt, node.disk, packet.from).map(news => Event { laptop, news }))
   @tell_if_renamed(laptop, identity)
