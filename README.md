@@ -62,7 +62,7 @@ Sync or clone the laptop first, or restore its backup on another, before or afte
 message that's on its way will do too, if it's taken in. A backup that's never restored won't.
 
 ## Scripts
-Each line is a step, and a line that starts with `#` is a comment. examples/ has 17 scripts, each
+Each line is a step, and a line that starts with `#` is a comment. examples/ has 18 scripts, each
 with its output.
 
 | Step | What happens |

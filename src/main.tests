@@ -35,6 +35,8 @@ const conflict_order_script: [u8] = embed "../examples/conflict-order.txt"
 const conflict_order_output: [u8] = embed "../examples/conflict-order.out"
 const hidden_edit_wins_script: [u8] = embed "../examples/hidden-edit-wins.txt"
 const hidden_edit_wins_output: [u8] = embed "../examples/hidden-edit-wins.out"
+const take_turns_script: [u8] = embed "../examples/take-turns.txt"
+const take_turns_output: [u8] = embed "../examples/take-turns.out"
 
 fn with_tool(scene: fn()) { scenarios.run(main, autostart: false, scene) }
 
@@ -59,6 +61,7 @@ test "each example prints what's kept beside it" with scenarios {
     expect run_command("run -", input: retire_clone_script) == printed(retire_clone_output)
     expect run_command("run -", input: retire_backup_script) == printed(retire_backup_output)
     expect run_command("run -", input: retire_message_script) == printed(retire_message_output)
+    expect run_command("run -", input: take_turns_script) == printed(take_turns_output)
   })
 }
 
