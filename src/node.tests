@@ -80,6 +80,28 @@ test "a new winner can hide an edit that was already held, and a repeat hides no
   expect ann.receive(removal) == Receipt {}
 }
 
+test "what a meeting compares grows with the boots, and not with the edits" (seed: u64) {
+  var rng = random.new(seed), boots = 3
+  var nodes = ["ann", "ann", each("ann", "bob")].map(name => Node.boot(Disk(name), rng.next()))
+  for time in 0..60 {
+    at = rng.below(3)
+    if rng.below(20) == 0 {
+      nodes[at] = Node.boot(copy nodes[rng.below(3)].disk, rng.next())
+      boots += 1
+    }
+
+    _ = nodes[at].set("key{rng.below(2)}", "{time}", time)
+    for step in 1..3 {
+      if rng.below(20) > 0 {
+        _ = nodes.edit_two(at, (at + step) % 3, (a, b) => meet(edit a, edit b))
+      }
+    }
+
+    :hello(summary) = nodes[at].hello() else panic("a meeting starts with a hello")
+    expect summary.last_numbers.size <= boots
+  }
+}
+
 test "the fleet that the proofs are about delivers edits, and forks once a disk is copied" {
   var fleet = Fleet {}
   fleet.set_up("ann", 1)
