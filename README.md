@@ -85,17 +85,17 @@ with its output.
 
 ## How it works
 Each boot draws a random session mark, so a restored disk never goes on with an old session. A
-change carries its number, its session and the change that it follows. Laptops that meet compare
-their sessions, and send what the other lacks. Two changes that follow the same one are a fork, and
-that one is the last shared change. Each branch is then labeled after its own first change. The
-changes themselves are never rewritten.
+change carries its number, its session and the change that it follows. Laptops that meet compare the
+last number that they hold under each mark, and send what the other lacks. Two changes that follow
+the same one are a fork, and that one is the last shared change. Each branch is then labeled after
+its own first change. The changes themselves are never rewritten.
 
 A change also lists the edits of its setting that its disk has gained since it last edited that
 setting, by the last from each session. With the lists of the changes that lead up to it, that says
 what it replaces, without relying on a clock or on another laptop's edits having arrived.
 
-src/node.stet has the rules that a node follows, over disk, history, sessions, settings, contest and
-change. The other modules are the simulator, from src/world.stet, and the command.
+src/node.stet has the rules that a node follows, over disk, history, boots, settings, contest,
+sessions and change. The other modules are the simulator, from src/world.stet, and the command.
 
 ## What's proved
 These are proved of the rules that each laptop follows, even if messages are lost, repeated or late.
@@ -175,8 +175,8 @@ The simulator keeps every laptop and backup in memory. With 16 laptops, 10,000 e
 seconds and 350 MB, and 100,000 take about 19 seconds and 3 GB. If each of the 10,000 is to a
 different setting, they take 700 MB. With 100 laptops, they take 5 seconds and 950 MB.
 
-Each backup or restore copies a whole history, each meeting compares every session, and each message
-on its way holds its own copy of its changes. So thousands of those cost much more than their number
+Each backup or restore copies a whole history, each meeting compares every boot that made an edit,
+and each message on its way holds its own copy of its changes. So thousands of those cost much more than their number
 suggests. 8,000 each of edits, syncs and restores take 14 seconds, and 4,000 edits with 4,000
 meetings under way at once take 1.7 GB.
 

@@ -1,7 +1,7 @@
 // Every change that a laptop knows of. Each change follows another, so one laptop's changes form a
 // line, until a restore or a clone makes it fork into a tree.
+import ./boots { Boots, Summary }
 import ./change { Change, Identity, Point, Tag, last_number }
-import ./sessions { Sessions }
 
 part proofs/labels, proofs/lines, proofs/rescues
 
@@ -11,12 +11,12 @@ pub type History {
   pub readonly followers: Map<Point, List<Tag>> = Map(),
   // The identity that each change is filed under now. Only this is touched by relabeling.
   pub readonly labels: Map<Tag, Identity> = Map(),
-  pub readonly sessions: Sessions = Sessions {},
+  pub readonly boots: Boots = Boots(),
 }
   claim has_no_gaps(@changes)
   claim lists_followers(@followers, @changes)
   claim every _, change in @changes { is_labeled(change, @labels, @followers) }
-  claim every tag: Tag { @sessions.covers(tag) == @changes.has(tag) }
+  claim every tag: Tag { @boots.has(tag) == @changes.has(tag) }
 
 spec fn leads_to(changes: Map<Tag, Change>, point: Point) -> Bool {
   if point is :after(tag) { changes.has(tag) } else { true }
@@ -110,6 +110,11 @@ pub spec fn adds_just(change: Change, before: History, after: History) -> Bool {
 // Fresh session marks see to this.
 pub spec fn are_tags_unique(ours: History, theirs: History) -> Bool {
   every tag, change in ours.changes { not theirs.changes.has(tag) or theirs.holds(change) }
+}
+
+// Our summary tells them just which of their changes we hold. Fresh marks see to this too.
+pub spec fn is_summary_exact(ours: History, theirs: History) -> Bool {
+  every tag, _ in theirs.changes { ours.boots.summary.covers(tag) == ours.changes.has(tag) }
 }
 
 // The point has a new identity exactly if it's now on a branch that starts after its old identity
@@ -222,13 +227,21 @@ pub fn History.is_rescued(self, tag: Tag) -> Bool {
 
 fn first_number(identity: Identity) -> Int { identity.branch?.number else 0 }
 
-// The changes that a laptop with these sessions lacks, each after the one that it follows.
-pub fn History.missing_from(self, theirs: Sessions) -> List<Change> {
+// The changes that a laptop with this summary lacks, each after the one that it follows. Those with
+// one number come in the order that their sessions were first heard of.
+pub fn History.missing_from(self, theirs: Summary) -> List<Change> {
   claim every change in result { @holds(change) and not theirs.covers(change.tag) }
   claim every tag, change in @changes { theirs.covers(tag) or result.has(change) }
   claim is_in_order(result)
 
-  @sessions.beyond(theirs).sorted_by(tag => tag.number).map(tag => @changes[tag])
+  var missing = @boots.beyond(theirs).map(tag => (tag, @session_position(tag)))
+  missing.sort_by(((tag, position)) => (tag.number, position))
+  missing.map(((tag, _)) => @changes[tag])
+}
+
+fn History.session_position(self, tag: Tag) -> Int {
+  first = Tag { session: tag.session, number: tag.session.first }
+  @changes.position(first) else panic("a session is held from its start")
 }
 
 // Returns whether the change was added. A repeat isn't, and nor is one that has come before the
@@ -247,7 +260,7 @@ pub fn History.add(edit self, change: Change) -> Bool {
   @changes[change.tag] = change
   @labels[change.tag] = label
   @followers.get_or_insert(change.follows, []).push(change.tag)
-  @sessions.last_numbers[change.tag.session] = change.tag.number
+  @boots.add(change.tag)
 
   if rival is some(first) {
     // Relabel the other branch up to its end, or to a later fork, whose branches keep their own.

@@ -88,9 +88,9 @@ test "comparing sessions shows what each side lacks, even when their numbers mat
   peer = history_of([trunk, before_restore])
   restored = history_of([trunk, after_restore])
 
-  expect peer.missing_from(restored.sessions) == [before_restore]
-  expect restored.missing_from(peer.sessions) == [after_restore]
-  expect peer.missing_from(peer.sessions).is_empty()
+  expect peer.missing_from(restored.boots.summary) == [before_restore]
+  expect restored.missing_from(peer.boots.summary) == [after_restore]
+  expect peer.missing_from(peer.boots.summary).is_empty()
 }
 
 test "what's missing comes in an order in which it can be added" {
@@ -99,5 +99,23 @@ test "what's missing comes in an order in which it can be added" {
   three = change_after(two, 9)
   history = history_of([one, two, three, change_after(one, 9)])
 
-  expect history_of(history.missing_from(Sessions {})).changes == history.changes
+  expect history_of(history.missing_from(Summary {})).changes == history.changes
+}
+
+test "a boot that took turns with another is sent just from where the peer stopped" {
+  var line: List<Change> = [first_change(1)]
+  for mark in [2, 1, 1, 2, 1] { line.push(change_after(line[line.size - 1], u64(mark))) }
+  held = each(0..=6)
+
+  expect history_of(line).missing_from(history_of(line[..held]).boots.summary) == line[held..]
+}
+
+test "changes with one number are sent in the order that their sessions were heard of" {
+  one = first_change(1)
+  two = change_after(one, 2)
+  (early, late) = (change_after(two, 3), change_after(two, 1))
+  (early_end, late_end) = (change_after(early, 3), change_after(late, 1))
+
+  expect history_of([one, two, early, late, late_end, early_end]).missing_from(Summary {})
+    == [one, two, early, late, early_end, late_end]
 }

@@ -1,15 +1,15 @@
 // The rules that each running laptop follows. They use no clock, network or randomness of their
 // own. Whoever hosts a node saves its disk after each call, and then sends the message.
+import ./boots { Summary }
 import ./change { Change, Mark, Point, Tag }
 import ./disk { Disk, goes_on_from, lists_all_held, only_rivals_hide }
 import ./history { History, is_in_order, is_renamed_by_forks, lines_agree, only_own_forks_rename }
-import ./sessions { Sessions }
 
 part proofs/fleet, proofs/meeting
 
 // A meeting is these three messages in turn. Neither side remembers that it's in one, so any of
 // them may be lost, repeated or late, or arrive after a crash or a restore.
-pub type Message = hello(Sessions) | answer(Sessions, List<Change>) | delivery(List<Change>)
+pub type Message = hello(Summary) | answer(Summary, List<Change>) | delivery(List<Change>)
 
 fn carried(message: Message) -> [Change] {
   match message {
@@ -63,7 +63,7 @@ pub fn Node.set(edit self, key: Str, value: Str?, now: Int) -> Change {
 }
 
 // The message that starts a meeting.
-pub fn Node.hello(self) -> Message { :hello(@disk.history.sessions) }
+pub fn Node.hello(self) -> Message { :hello(@disk.history.boots.summary) }
 
 pub fn Node.receive(edit self, message: Message) -> Receipt {
   claim is_merge(old @disk.history, @disk.history, carried(message))
@@ -104,7 +104,7 @@ pub fn Node.receive(edit self, message: Message) -> Receipt {
   // It sends all that the peer lacks.
   claim match message {
     :hello(theirs) => result.reply is some(:answer(ours, changes))
-      and ours == @disk.history.sessions
+      and ours == @disk.history.boots.summary
       and catches_up(changes, theirs, @disk.history)
     :answer(theirs, _) =>
       catches_up(carried(result.reply else :delivery([])), theirs, @disk.history)
@@ -118,7 +118,7 @@ pub fn Node.receive(edit self, message: Message) -> Receipt {
 
   var receipt = match message {
     :hello(theirs) => Receipt {
-      reply: :answer(@disk.history.sessions, @disk.history.missing_from(theirs)),
+      reply: :answer(@disk.history.boots.summary, @disk.history.missing_from(theirs)),
     }
     :answer(theirs, changes) => {
       var merged = @merge(changes)
@@ -202,8 +202,8 @@ spec fn can_follow(changes: [Change], history: History) -> Bool {
   }
 }
 
-// The changes include all of the history that these sessions lack.
-spec fn catches_up(changes: [Change], theirs: Sessions, history: History) -> Bool {
+// The changes include all of the history that this summary lacks.
+spec fn catches_up(changes: [Change], theirs: Summary, history: History) -> Bool {
   is_in_order(changes)
     and every tag, change in history.changes { theirs.covers(tag) or changes.has(change) }
 }

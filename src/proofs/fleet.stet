@@ -1,9 +1,10 @@
 // What holds of a whole fleet, after any number of steps in any order.
 part of node
 
+import ../boots { summary_is_of_held }
 import ../history {
-  adds_just, are_tags_unique, forks_stay, last_branch_names, line_goes_on, line_is_straight,
-  listings_agree, names_agree, namesakes_are_rescued, precedes,
+  adds_just, are_tags_unique, forks_stay, last_branch_names, line_goes_on, line_is_ordered,
+  line_is_straight, listings_agree, names_agree, namesakes_are_rescued, precedes,
 }
 
 // Nodes on the worst network that doesn't lie: any message that was ever sent can reach any node,
@@ -212,10 +213,38 @@ pub proof fn only_copies_fork(fleet: Fleet, a: Change, b: Change) {
 }
 
 // So what `meet` claims holds of any two nodes in a fleet.
-pub proof fn tags_are_unique(fleet: Fleet, a: Size, b: Size) {
+pub proof fn nodes_are_compatible(fleet: Fleet, a: Size, b: Size) {
   require a < fleet.nodes.size, b < fleet.nodes.size
 
-  claim are_tags_unique(fleet.nodes[a].disk.history, fleet.nodes[b].disk.history)
+  claim are_compatible(fleet.nodes[a].disk.history, fleet.nodes[b].disk.history)
+
+  ours = fleet.nodes[a].disk.history
+  theirs = fleet.nodes[b].disk.history
+  prove is_summary_exact(ours, theirs) by { summaries_are_exact(fleet, a) }
+  prove is_summary_exact(theirs, ours) by { summaries_are_exact(fleet, b) }
+}
+
+// A node's summary covers every edit that it holds, and no other that was ever made.
+pub proof fn summaries_are_exact(fleet: Fleet, at: Size) {
+  require at < fleet.nodes.size
+
+  spec history = fleet.nodes[at].disk.history
+  claim every tag, _ in fleet.edits.changes {
+    history.boots.summary.covers(tag) == history.changes.has(tag)
+  } by {
+    summary_is_of_held(history.boots, tag)
+    prove every last, _ in history.changes {
+      if last.session.mark == tag.session.mark and tag.number <= last.number {
+        history.changes.has(tag)
+      }
+    } by {
+      prove fleet.edits.changes.has(last)
+      maker = fleet.nodes[fleet.drawn_by[tag.session.mark]].disk
+      lines_agree(maker.history, fleet.edits, maker.head)
+      line_is_ordered(fleet.edits, maker.head, tag, last)
+      lines_agree(history, fleet.edits, :after(last))
+    }
+  }
 }
 
 // If two different edits were made under one identity and number, every node that gets both

@@ -19,6 +19,8 @@ proof fn contests_keep_up(change: Change, was: Disk, history: History, contests:
 
   prove every tag, _ in was.history.changes {
     tag.session != change.tag.session or tag.number < change.tag.number
+  } by {
+    session_is_whole(was.history, tag)
   }
 
   prove every each: Change {
@@ -124,5 +126,13 @@ proof fn edit_stands_alone(change: Change, was: Disk, history: History) {
   claim not history.has_replacement(change)
   claim every _, held in was.history.changes {
     held.key != change.key or history.has_replacement(held)
+  }
+
+  prove not change.lists(change.tag)
+  prove every tag, later in was.history.changes {
+    later.key != change.key or not later.lists(change.tag)
+  } by {
+    session_is_whole(was.history, tag)
+    prove was.contests.has(later.key)
   }
 }

@@ -128,3 +128,28 @@ proof fn lines_join(history: History, middle: Tag, point: Point) {
     lines_join(history, middle, history.changes[last].follows)
   }
 }
+
+// A session is held from its start, without gaps.
+pub proof fn session_is_whole(history: History, last: Tag) {
+  require history.changes.has(last)
+  decreases last.number
+
+  claim every tag: Tag {
+    if tag.session == last.session and tag.number <= last.number { history.changes.has(tag) }
+  }
+
+  if history.changes[last].follows is :after(before) { session_is_whole(history, before) }
+}
+
+// Of two changes on one line, the one with the lower number leads up to the other.
+pub proof fn line_is_ordered(history: History, point: Point, a: Tag, b: Tag) {
+  require precedes(history.changes, a, point), precedes(history.changes, b, point)
+  require a.number <= b.number
+  decreases last_number(point)
+
+  claim precedes(history.changes, a, :after(b))
+
+  if point is :after(last) and last != b {
+    line_is_ordered(history, history.changes[last].follows, a, b)
+  }
+}

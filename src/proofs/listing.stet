@@ -1,7 +1,7 @@
 // Why an edit needn't list what its disk's earlier edits did.
 part of disk
 
-import ../history { line_goes_on, listings_agree }
+import ../history { line_goes_on, listings_agree, session_is_whole }
 
 // Each edit has been listed on the disk's own line, or will be by its next edit of that setting.
 spec fn misses_no_edit(contests: Contests, history: History, head: Point) -> Bool {
@@ -37,6 +37,8 @@ proof fn arrival_is_noted(change: Change, was: Disk, history: History, contests:
   listings_agree(was.history, history, was.head)
   prove every tag, _ in was.history.changes {
     tag.session != change.tag.session or tag.number < change.tag.number
+  } by {
+    session_is_whole(was.history, tag)
   }
 }
 
@@ -65,9 +67,19 @@ proof fn edit_lists_the_rest(change: Change, was: Disk, history: History, contes
   }
 
   prove every last in change.replaces.value { was.history.changes.has(last) }
-  prove every tag: Tag {
-    was.history.sessions.covers(tag) or not covers(change.replaces.value, tag)
+  prove every last in change.replaces.value {
+    every tag: Tag {
+      if tag.session == last.session and tag.number <= last.number { was.history.changes.has(tag) }
+    }
+  } by {
+    session_is_whole(was.history, last)
   }
+
+  prove every tag: Tag {
+    was.history.changes.has(tag) or not covers(change.replaces.value, tag)
+  }
+
+  if change.follows is :after(last) { session_is_whole(was.history, last) }
 
   prove every session: Session {
     if unlisted(was.contests, change.key, session) is some(last) { change.replaces.value.has(last) }

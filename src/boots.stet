@@ -1,0 +1,66 @@
+// The session history that laptops compare when they meet. A boot starts a new session each time
+// that it goes on from another copy's edits, but all its changes lie on one line. So a laptop that
+// holds one holds the earlier ones too, and one entry for each boot says exactly what it holds.
+import ./change { Mark, Number, Tag }
+
+// The number of the last change that's held from each boot.
+pub data Summary { last_numbers: Map<Mark, Number> = Map() }
+
+pub spec fn Summary.covers(self, tag: Tag) -> Bool {
+  @last_numbers.get(tag.session.mark) is some(last) and tag.number <= last
+}
+
+// The changes that a laptop holds, by the boot that made them.
+pub type Boots { pub readonly summary: Summary = Summary {}, tags: Map<Mark, List<Tag>> = Map() }
+  claim every mark: Mark {
+    @summary.last_numbers.get(mark) == @tags.get(mark)?.last()?.number
+  }
+  claim every mark, tags in @tags { is_run_of(mark, tags) }
+
+spec fn is_run_of(mark: Mark, tags: [Tag]) -> Bool {
+  every j in 0..tags.size {
+    tags[j].session.mark == mark and every i in 0..j { tags[i].number <= tags[j].number }
+  }
+}
+
+pub fn Boots.new() -> Boots { Boots {} }
+
+pub spec fn Boots.has(self, tag: Tag) -> Bool {
+  @tags.get(tag.session.mark) is some(tags) and tags.has(tag)
+}
+
+pub fn Boots.add(edit self, tag: Tag) {
+  claim every each: Tag { @has(each) == (each == tag or (old self).has(each)) }
+
+  edit tags = @tags.get_or_insert(tag.session.mark, [])
+  tags.insert(tags.partition_point(each => each.number <= tag.number), tag)
+  @summary.last_numbers[tag.session.mark] = tags[tags.size - 1].number
+}
+
+// The changes that are held here, and that another laptop's summary doesn't cover.
+pub fn Boots.beyond(self, theirs: Summary) -> List<Tag> {
+  claim every tag: Tag { result.has(tag) == (@has(tag) and not theirs.covers(tag)) }
+
+  var missing = List<Tag>()
+  for mark, last in @summary.last_numbers {
+    invariant every tag: Tag {
+      missing.has(tag) == (not _rest.has(tag.session.mark) and @has(tag) and not theirs.covers(tag))
+    }
+
+    last_shared = theirs.last_numbers.get(mark) else 0
+    if last <= last_shared { continue }
+    tags = @tags[mark]
+    missing.extend(tags[tags.partition_point(tag => tag.number <= last_shared)..])
+  }
+
+  missing
+}
+
+// A summary covers just the changes that are held, and those that their boots made before them.
+pub proof fn summary_is_of_held(boots: Boots, tag: Tag) {
+  claim boots.summary.covers(tag) == any last: Tag {
+    boots.has(last) and last.session.mark == tag.session.mark and tag.number <= last.number
+  }
+
+  if boots.tags.get(tag.session.mark)?.last() is some(last) { prove boots.has(last) }
+}
