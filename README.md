@@ -92,10 +92,11 @@ its own first change. The changes themselves are never rewritten.
 
 A change also lists the edits of its setting that its disk has gained since it last edited that
 setting, by the last from each session. With the lists of the changes that lead up to it, that says
-what it replaces, without relying on a clock or on another laptop's edits having arrived.
+what it replaces, without relying on a clock or on another laptop's edits having arrived. A long list
+is built on an earlier edit's, which it carries with it. A laptop reads such a shared part only once.
 
 src/node.stet has the rules that a node follows, over disk, history, boots, settings, contest,
-sessions and change. The other modules are the simulator, from src/world.stet, and the command.
+listing, sessions and change. The other modules are the simulator, from src/world.stet, and the command.
 
 ## What's proved
 These are proved of the rules that each laptop follows, even if messages are lost, repeated or late.

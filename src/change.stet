@@ -1,4 +1,5 @@
 // A change to one setting, and the names that place it in a laptop's history.
+import ./listing { Listing }
 
 // Drawn at random on every boot, and kept only in memory, so that a restored or cloned disk can't
 // bring an old one back.
@@ -28,10 +29,10 @@ pub data Change {
   stamp: Int,         // What its laptop's clock read.
   key: Text,
   value: Text?,  // A removal has none.
-  // It replaces every edit of its setting that its laptop held. To stay small, it lists just the
-  // last from each session, and leaves out what its disk's earlier edits listed. Those lead up to
+  // It replaces every edit of its setting that its laptop held. To stay small, it need only list
+  // the last from each session, and not what its disk's earlier edits listed. Those lead up to
   // it, so every laptop that holds it has them too, which isn't so of another laptop's edits.
-  replaces: Frozen<List<Tag>>,
+  replaces: Frozen<Listing>,
 } where is_next(tag, follows)
 
 // Each of these tags stands for its session up to that number.
@@ -41,7 +42,7 @@ pub spec fn covers(lasts: [Tag], tag: Tag) -> Bool {
 
 // Whether a change shows, by itself, that its laptop held another.
 pub spec fn Change.lists(self, tag: Tag) -> Bool {
-  covers(@replaces.value, tag) or tag.session == @tag.session and tag.number < @tag.number
+  @replaces.covers(tag) or tag.session == @tag.session and tag.number < @tag.number
 }
 
 // Numbers count up by one, and a session has no gaps.

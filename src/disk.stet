@@ -1,7 +1,8 @@
 // All that a laptop saves, and so all that a backup or a clone copies.
-import ./change { Change, Identity, Mark, Point, Session, Tag, covers, last_number }
+import ./change { Change, Identity, Mark, Point, Session, Tag, last_number }
 import ./contest { Contest }
 import ./history { History, adds_just, no_new_fork, only_forks_rename, precedes }
+import ./listing { Listing }
 import ./settings { Settings }
 
 part proofs/hiding, proofs/listing
@@ -33,7 +34,7 @@ pub type Disk {
 spec fn is_drawn_from(contest: Contest, key: Text, history: History) -> Bool {
   (every _, tag in contest.contenders { history.changes.get(tag)?.key == key }) and every tag: Tag {
     contest.replaced.covers(tag)
-      == any _, later in history.changes { later.key == key and covers(later.replaces.value, tag) }
+      == any _, later in history.changes { later.key == key and later.replaces.covers(tag) }
   }
 }
 
@@ -83,7 +84,7 @@ pub fn Disk.set(edit self, key: Str, value: Str?, mark: Mark, now: Int) -> Chang
     stamp: now,
     key,
     value,
-    replaces: Frozen.of(@contests.get(key)?.unlisted.values() else []),
+    replaces: Frozen.of(@listing_for(tag, key)),
   }
 
   is_listed = @contests.get(key) is some(contest) and contest.replaced.covers(tag)
@@ -91,10 +92,23 @@ pub fn Disk.set(edit self, key: Str, value: Str?, mark: Mark, now: Int) -> Chang
   proof no_new_fork(change, old @history, @history)
   prove @history.is_fork(change.follows) == (old @history).followers.has(change.follows)
   @head = :after(tag)
-  @contests[key].unlisted = Map.of_pairs([(tag.session, tag)])
+  @contests[key].start_over(tag)
   proof edit_lists_the_rest(change, old self, @history, @contests)
   proof edit_stands_alone(change, old self, @history)
   change
+}
+
+fn Disk.listing_for(self, tag: Tag, key: Str) -> Listing {
+  claim lists_unlisted(result, key, self)
+
+  contest = @contests.get(key) else return Listing { owner: tag }
+  lasts = contest.unlisted.values()
+  prove every last in lasts {
+    any session: Session { unlisted(@contests, key, session) == last }
+  }
+
+  prove every last in lasts { @history.changes.has(last) }
+  Listing(tag, lasts, contest.broadest, @history.changes)
 }
 
 // The edit lists only what was held before it. Each earlier edit of its setting is listed by it, or

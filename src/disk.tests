@@ -119,7 +119,7 @@ test "what an edit lists doesn't grow with the edits and restarts before it" {
   var ann = Disk("ann"), bob = Disk("bob")
   for mark in 1..50 {
     for _ in 0..3 { expect ann.keep(bob.set("theme", "light", 0, 0)) }
-    expect ann.set("theme", "dark", u64(mark), 0).replaces.value.size <= 2
+    expect ann.set("theme", "dark", u64(mark), 0).replaces.tags.size <= 2
   }
 
   expect disk_of(ann.history.changes.values()).hidden_themes().is_empty()

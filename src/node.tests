@@ -208,5 +208,5 @@ test "edits spell out only a few tags each, however often a laptop starts afresh
   }
 
   changes = keeper.changes()
-  expect changes.sum(change => change.replaces.value.size) <= 8 * changes.size
+  expect changes.sum(change => change.replaces.tags.size) <= 8 * changes.size
 }

@@ -1,5 +1,6 @@
 // Changes for the tests to build histories from.
 import ./change { Change, Identity, Mark, Point, Session, Tag, last_number }
+import ./listing { Listing }
 
 // The change that a boot with this mark makes at a point in ann's history.
 pub fn change_at(point: Point, mark: Mark, stamp: Int = 0, value: Str = "dark") -> Change {
@@ -9,14 +10,15 @@ pub fn change_at(point: Point, mark: Mark, stamp: Int = 0, value: Str = "dark") 
     else => Session { mark, first: number }
   }
 
+  tag = Tag { session, number }
   Change {
-    tag: Tag { session, number },
+    tag,
     follows: point,
     made_as: Identity { origin: "ann" },
     stamp,
     key: "theme",
     value,
-    replaces: Frozen.of([]),
+    replaces: Frozen.of(Listing { owner: tag }),
   }
 }
 

@@ -31,7 +31,7 @@ proof fn contests_keep_up(change: Change, was: Disk, history: History, contests:
   prove every tag: Tag {
     (was.contests.get(change.key) else Contest()).replaced.covers(tag)
       == any _, later in was.history.changes {
-        later.key == change.key and covers(later.replaces.value, tag)
+        later.key == change.key and later.replaces.covers(tag)
       }
   }
 
@@ -42,7 +42,9 @@ proof fn contests_keep_up(change: Change, was: Disk, history: History, contests:
 
   prove is_drawn_from(contests[change.key], change.key, history)
   prove every key, contest in was.contests {
-    key == change.key or is_drawn_from(contest, key, history)
+    if key != change.key { is_drawn_from(contest, key, history) }
+  } by {
+    other_contests_stay(change, contest, key, was.history, history)
   }
 
   prove contests[change.key].has_contender(change.tag) == not history.has_replacement(change)
@@ -51,6 +53,21 @@ proof fn contests_keep_up(change: Change, was: Disk, history: History, contests:
   } by {
     cases each.key == change.key
   }
+}
+
+proof fn other_contests_stay(
+  change: Change,
+  contest: Contest,
+  key: Text,
+  before: History,
+  after: History,
+) {
+  require adds_just(change, before, after), key != change.key, is_drawn_from(contest, key, before)
+
+  claim is_drawn_from(contest, key, after)
+
+  prove every _, later in before.changes { after.holds(later) }
+  prove every _, later in after.changes { later.key != key or before.holds(later) }
 }
 
 proof fn winners_keep_up(

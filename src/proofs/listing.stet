@@ -21,6 +21,17 @@ spec fn unlisted(contests: Contests, key: Text, session: Session) -> Tag? {
   (try contests.get(key)).unlisted.get(session)
 }
 
+// It has all that the disk has yet to list for this setting, and nothing that the disk lacks.
+spec fn lists_unlisted(listing: Listing, key: Text, disk: Disk) -> Bool {
+  opaque
+  (every last: Tag {
+    if listing.has(last) { disk.history.changes.has(last) }
+  })
+    and every session: Session {
+      if unlisted(disk.contests, key, session) is some(last) { listing.has(last) }
+    }
+}
+
 proof fn arrival_is_noted(change: Change, was: Disk, history: History, contests: Contests) {
   require adds_just(change, was.history, history)
   require every key: Text, session: Session {
@@ -45,7 +56,7 @@ proof fn arrival_is_noted(change: Change, was: Disk, history: History, contests:
 proof fn edit_lists_the_rest(change: Change, was: Disk, history: History, contests: Contests) {
   require adds_just(change, was.history, history), was.history.reaches(change.follows)
   require if was.head is :after(last) { precedes(was.history.changes, last, change.follows) }
-  require change.replaces.value == (was.contests.get(change.key)?.unlisted.values() else [])
+  require lists_unlisted(change.replaces.value, change.key, was)
   require every key: Text, session: Session {
     unlisted(contests, key, session)
       == if key != change.key {
@@ -62,12 +73,7 @@ proof fn edit_lists_the_rest(change: Change, was: Disk, history: History, contes
 
   line_goes_on(was.history, history, was.head, change)
   prove precedes(history.changes, change.tag, :after(change.tag))
-  prove every last in change.replaces.value {
-    any session: Session { unlisted(was.contests, change.key, session) == last }
-  }
-
-  prove every last in change.replaces.value { was.history.changes.has(last) }
-  prove every last in change.replaces.value {
+  prove every last, _ in was.history.changes {
     every tag: Tag {
       if tag.session == last.session and tag.number <= last.number { was.history.changes.has(tag) }
     }
@@ -76,13 +82,7 @@ proof fn edit_lists_the_rest(change: Change, was: Disk, history: History, contes
   }
 
   prove every tag: Tag {
-    was.history.changes.has(tag) or not covers(change.replaces.value, tag)
-  }
-
-  if change.follows is :after(last) { session_is_whole(was.history, last) }
-
-  prove every session: Session {
-    if unlisted(was.contests, change.key, session) is some(last) { change.replaces.value.has(last) }
+    was.history.changes.has(tag) or not change.replaces.covers(tag)
   }
 
   prove every _, held in was.history.changes {

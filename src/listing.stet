@@ -1,0 +1,97 @@
+// The tags that an edit lists. A laptop that starts afresh and catches up has to list every
+// session, as the one before it did. So a listing can be built on an earlier edit's, which it
+// carries whole, since that edit may never arrive. Listings share that part in memory, and a disk
+// reads it once.
+import ./change { Change, Tag }
+
+pub data Listing {
+  owner: Tag,         // The edit that it was drawn up for.
+  breadth: Size = 0,  // How many tags that edit had to list.
+  tags: List<Tag> = [],
+  base: Frozen<Listing>? = none,
+}
+
+// The bases that a disk has read, by their owners.
+pub type Bases = Map<Tag, Frozen<Listing>>
+
+pub spec fn Listing.has(self, tag: Tag) -> Bool {
+  @tags.has(tag) or @base is some(base) and base.has(tag)
+}
+
+pub spec fn Listing.covers(self, tag: Tag) -> Bool {
+  opaque
+  any last: Tag {
+    @has(last) and last.session == tag.session and tag.number <= last.number
+  }
+}
+
+// Builds on the earlier listing if all that it lists is held, and if that saves half the tags and
+// doesn't double the whole.
+pub fn Listing.new(
+  owner: Tag,
+  lasts: [Tag],
+  earlier: Frozen<Listing>?,
+  held: Map<Tag, Change>,
+) -> Listing {
+  claim every tag in lasts { result.has(tag) }
+  claim every tag: Tag {
+    if result.has(tag) { lasts.has(tag) or held.has(tag) }
+  }
+
+  breadth = lasts.size
+  if earlier is some(base) and base.breadth <= 2 * breadth {
+    inherited = base.unread_tags(Bases())
+    known = Set.of(inherited)
+    tags = lasts.filter(tag => not known.has(tag))
+    is_worth_it = 2 * tags.size < breadth and tags.size + inherited.size <= 2 * breadth
+    if is_worth_it and inherited.all(tag => held.has(tag)) {
+      return Listing { owner, breadth, tags, base }
+    }
+  }
+
+  Listing { owner, breadth, tags: lasts }
+}
+
+// Its tags, apart from those in bases that have been read before.
+pub fn Listing.unread_tags(self, bases: Bases) -> List<Tag> {
+  claim every tag in result { @has(tag) }
+  claim every tag: Tag {
+    if @has(tag) { result.has(tag) or was_read(bases, tag) }
+  }
+
+  var tags = copy @tags, next = copy @base
+  while next is some(base) and bases.get(base.owner) != base {
+    invariant every tag: Tag {
+      @has(tag) == (tags.has(tag) or next is some(rest) and rest.has(tag))
+    }
+
+    tags.extend(base.tags)
+    next = base.base
+  }
+
+  tags
+}
+
+pub fn Listing.mark_read(self, edit bases: Bases) {
+  claim every tag: Tag {
+    if was_read(bases, tag) { @has(tag) or was_read(old bases, tag) }
+  }
+
+  var next = copy @base
+  while next is some(base) and bases.get(base.owner) != base {
+    invariant every tag: Tag {
+      if next is some(rest) and rest.has(tag) { @has(tag) }
+    }
+
+    invariant every tag: Tag {
+      if was_read(bases, tag) { @has(tag) or was_read(old bases, tag) }
+    }
+
+    bases[base.owner] = base
+    next = base.base
+  }
+}
+
+pub spec fn was_read(bases: Bases, tag: Tag) -> Bool {
+  any _, base in bases { base.has(tag) }
+}
