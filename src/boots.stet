@@ -33,7 +33,7 @@ pub fn Boots.add(edit self, tag: Tag) {
   claim every each: Tag { @has(each) == (each == tag or (old self).has(each)) }
 
   edit tags = @tags.get_or_insert(tag.session.mark, [])
-  tags.insert(tags.partition_point(each => each.number <= tag.number), tag)
+  tags.insert(count_up_to(tags, tag.number), tag)
   @summary.last_numbers[tag.session.mark] = tags[tags.size - 1].number
 }
 
@@ -50,10 +50,15 @@ pub fn Boots.beyond(self, theirs: Summary) -> List<Tag> {
     last_shared = theirs.last_numbers.get(mark) else 0
     if last <= last_shared { continue }
     tags = @tags[mark]
-    missing.extend(tags[tags.partition_point(tag => tag.number <= last_shared)..])
+    missing.extend(tags[count_up_to(tags, last_shared)..])
   }
 
   missing
+}
+
+// This searches from the end, since that's where changes are added and what peers lack.
+fn count_up_to(tags: [Tag], number: Int) -> Int {
+  if tags.find_last_where(tag => tag.number <= number) is some(at) { at + 1 } else { 0 }
 }
 
 // A summary covers just the changes that are held, and those that their boots made before them.
