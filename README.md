@@ -61,6 +61,9 @@ Only a restore may lose an edit, so a `retire` that would lose one is a mistake:
 Sync or clone the laptop first, or restore its backup on another, before or after you retire it. A
 message that's on its way will do too, if it's taken in. A backup that's never restored won't.
 
+Over slow links, a script has to `wait` between a `sync` and a `retire`, so that the meeting can end.
+Over lossy ones, it may have to sync again.
+
 ## Scripts
 Each line is a step, and a line that starts with `#` is a comment. examples/ has 18 scripts, each
 with its output.
@@ -96,7 +99,8 @@ what it replaces, without relying on a clock or on another laptop's edits having
 is built on an earlier edit's, which it carries with it. A laptop reads such a shared part only once.
 
 src/node.stet has the rules that a node follows, over disk, history, boots, settings, contest,
-listing, sessions and change. The other modules are the simulator, from src/world.stet, and the command.
+listing, sessions and change. The other modules are the simulator, from src/world.stet, and the
+command.
 
 ## What's proved
 These are proved of the rules that each laptop follows, even if messages are lost, repeated or late.
@@ -154,7 +158,8 @@ right disks, messages and times, and prints their answers rightly, is only teste
 - The simulator, and all that a run prints. On drawn runs with every kind of step and fault, each
   line is compared with a plain model (src/model.tests), including the forks, identities, rescued
   and wiped edits, removals, clocks, conflicts and totals. The model also checks the order and place
-  of the conflicts. Only the examples check the order of the other lines under a heading.
+  of the conflicts, and that each fork is counted once. Only the examples check the order of the
+  other lines under a heading.
 - That the laptops that are left end in agreement once their links are mended, that no edit is lost
   but those that a restore wiped, and that the latest edit in real time wins if no clock has ever
   been wrong.
@@ -177,11 +182,17 @@ seconds and 350 MB, and 100,000 take about 19 seconds and 3 GB. If each of the 1
 different setting, they take 700 MB. With 100 laptops, they take 5 seconds and 950 MB.
 
 Each backup or restore copies a whole history, each meeting compares every boot that made an edit,
-and each message on its way holds its own copy of its changes. So thousands of those cost much more than their number
-suggests. 8,000 each of edits, syncs and restores take 14 seconds, and 4,000 edits with 4,000
-meetings under way at once take 1.7 GB.
+and each message on its way holds its own copy of its changes. So thousands of those cost much more
+than their number suggests. 8,000 each of edits, syncs and restores take 14 seconds, and 4,000 edits
+with 4,000 meetings under way at once take 1.7 GB.
 
-A laptop that's restored and then catches up lists all that it gained in its next edit. Doing that
-2,000 times from one blank backup takes about 18 seconds.
+A new laptop, or one that's restored from a blank backup, is sent the whole history. So replacing a
+laptop 5,000 times, with an edit each time, takes about 20 seconds, and 2,000 such restores take 3.
+That's so whether the edits are to one setting or to many. One setting can still be slower if restores
+switch between backups of very different ages, or late messages leave a laptop without some of its
+edits, since fewer lists can then be shared.
+
+A laptop and its clone that take turns make 100,000 edits in about a second, as two new laptops do.
+test/speed.sh times these three stories, and `slow/speed.sh PROGRAM` does so at their full size.
 
 Cloning 120,000 laptops with one edit and retiring all but one takes under a second and 250 MB.

@@ -1,4 +1,6 @@
 # Reviews
+The four bugs below are fixed, and the owner has settled the four questions: the program stays as
+it is.
 
 ## 2027-01-08, at c0217b9
 Two bugs. Neither loses an edit, and I saw no false or missed fork, panic or failed audit.
