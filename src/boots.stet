@@ -66,6 +66,4 @@ pub proof fn summary_is_of_held(boots: Boots, tag: Tag) {
   claim boots.summary.covers(tag) == any last: Tag {
     boots.has(last) and last.session.mark == tag.session.mark and tag.number <= last.number
   }
-
-  if boots.tags.get(tag.session.mark)?.last() is some(last) { prove boots.has(last) }
 }

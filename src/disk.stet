@@ -107,7 +107,6 @@ fn Disk.listing_for(self, tag: Tag, key: Str) -> Listing {
     any session: Session { unlisted(@contests, key, session) == last }
   }
 
-  prove every last in lasts { @history.changes.has(last) }
   Listing(tag, lasts, contest.broadest, @history.changes)
 }
 

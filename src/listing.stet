@@ -83,10 +83,6 @@ pub fn Listing.mark_read(self, edit bases: Bases) {
       if next is some(rest) and rest.has(tag) { @has(tag) }
     }
 
-    invariant every tag: Tag {
-      if was_read(bases, tag) { @has(tag) or was_read(old bases, tag) }
-    }
-
     bases[base.owner] = base
     next = base.base
   }

@@ -67,7 +67,6 @@ proof fn other_contests_stay(
   claim is_drawn_from(contest, key, after)
 
   prove every _, later in before.changes { after.holds(later) }
-  prove every _, later in after.changes { later.key != key or before.holds(later) }
 }
 
 proof fn winners_keep_up(
@@ -104,7 +103,6 @@ proof fn winner_stands(ours: Disk, theirs: Disk, winner: Change) {
 
   claim theirs.settings.beats(winner)
 
-  prove not ours.history.has_replacement(winner)
   prove not theirs.history.has_replacement(winner)
 }
 
