@@ -174,7 +174,8 @@ doesn't judge which edits count as rescued or hidden, or which value wins, but t
 agree on the winners and conflicts.
 
 A node checks on every edit that its history neither holds nor replaces one with that session and
-number, and panics if it does. That would take a repeated session mark.
+number, and panics if it does. That would take a repeated session mark. The proof that your edit
+shows at once relies on this check.
 
 ## Size
 The simulator keeps every laptop and backup in memory. With 16 laptops, 10,000 edits take under two
@@ -195,4 +196,4 @@ edits, since fewer lists can then be shared.
 A laptop and its clone that take turns make 100,000 edits in about a second, as two new laptops do.
 test/speed.sh times these three stories, and `slow/speed.sh PROGRAM` does so at their full size.
 
-Cloning 120,000 laptops with one edit and retiring all but one takes under a second and 250 MB.
+Cloning 120,000 laptops with one edit and retiring all but one takes under a second and 270 MB.
