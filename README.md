@@ -87,7 +87,8 @@ with its output.
 | `show LAPTOP` | Prints its identity, settings and conflicts. |
 
 ## How it works
-Each boot draws a random session mark, so a restored disk never goes on with an old session. A
+Each boot draws a session mark of 64 random bits. A backup or a clone copies the disk and not the
+memory, so the copy boots, draws its own mark, and never goes on with an old session. A
 change carries its number, its session and the change that it follows. Laptops that meet compare the
 last number that they hold under each mark, and send what the other lacks. Two changes that follow
 the same one are a fork, and that one is the last shared change. Each branch is then labeled after
@@ -105,7 +106,10 @@ command.
 ## What's proved
 These are proved of the rules that each laptop follows, even if messages are lost, repeated or late.
 They assume that session marks never repeat, that each new laptop has a name of its own, and that no
-message is altered or forged. They don't rule out a panic. That the simulator gives those rules the
+message is altered or forged. A resumed snapshot of a running machine would have to draw a new mark
+before it edits, or two edits would get one tag.
+
+The proofs don't rule out a panic. That the simulator gives those rules the
 right disks, messages and times, and prints their answers rightly, is only tested.
 
 **Keeping edits**
