@@ -1,42 +1,7 @@
 // These tests run the real main on a simulated machine.
 import server/scenarios { CommandResult, run_command }
 
-const restore_script: [u8] = embed "../examples/restore.txt"
-const clone_script: [u8] = embed "../examples/clone.txt"
-const restart_script: [u8] = embed "../examples/restart.txt"
-const restore_output: [u8] = embed "../examples/restore.out"
-const clone_output: [u8] = embed "../examples/clone.out"
-const restart_output: [u8] = embed "../examples/restart.out"
-const slow_clock_script: [u8] = embed "../examples/slow-clock.txt"
-const slow_clock_output: [u8] = embed "../examples/slow-clock.out"
-const removal_script: [u8] = embed "../examples/removal.txt"
-const removal_output: [u8] = embed "../examples/removal.out"
-const settle_script: [u8] = embed "../examples/settle.txt"
-const settle_output: [u8] = embed "../examples/settle.out"
-const three_way_script: [u8] = embed "../examples/three-way.txt"
-const three_way_output: [u8] = embed "../examples/three-way.out"
-const fast_clock_script: [u8] = embed "../examples/fast-clock.txt"
-const fast_clock_output: [u8] = embed "../examples/fast-clock.out"
-const late_message_script: [u8] = embed "../examples/late-message.txt"
-const late_message_output: [u8] = embed "../examples/late-message.out"
-const retire_script: [u8] = embed "../examples/retire.txt"
-const retire_output: [u8] = embed "../examples/retire.out"
-const retire_clone_script: [u8] = embed "../examples/retire-clone.txt"
-const retire_clone_output: [u8] = embed "../examples/retire-clone.out"
-const retire_backup_script: [u8] = embed "../examples/retire-backup.txt"
-const retire_backup_output: [u8] = embed "../examples/retire-backup.out"
-const retire_message_script: [u8] = embed "../examples/retire-message.txt"
-const retire_message_output: [u8] = embed "../examples/retire-message.out"
-const clock_put_right_script: [u8] = embed "../examples/clock-put-right.txt"
-const clock_put_right_output: [u8] = embed "../examples/clock-put-right.out"
-const later_removal_script: [u8] = embed "../examples/later-removal.txt"
-const later_removal_output: [u8] = embed "../examples/later-removal.out"
-const conflict_order_script: [u8] = embed "../examples/conflict-order.txt"
-const conflict_order_output: [u8] = embed "../examples/conflict-order.out"
-const hidden_edit_wins_script: [u8] = embed "../examples/hidden-edit-wins.txt"
-const hidden_edit_wins_output: [u8] = embed "../examples/hidden-edit-wins.out"
-const take_turns_script: [u8] = embed "../examples/take-turns.txt"
-const take_turns_output: [u8] = embed "../examples/take-turns.out"
+const examples: [(Str, Str)] = embed "../examples/"
 
 fn with_tool(scene: fn()) { scenarios.run(main, autostart: false, scene) }
 
@@ -46,32 +11,25 @@ fn refused(message: Str) -> CommandResult {
   CommandResult { exit_code: 2, stderr: "lapsync: {message}\n" }
 }
 
-test "each example prints what's kept beside it" with scenarios {
-  with_tool(() => {
-    expect run_command("run -", input: restore_script) == printed(restore_output)
-    expect run_command("run -", input: clone_script) == printed(clone_output)
-    expect run_command("run -", input: restart_script) == printed(restart_output)
-    expect run_command("run -", input: slow_clock_script) == printed(slow_clock_output)
-    expect run_command("run -", input: removal_script) == printed(removal_output)
-    expect run_command("run -", input: settle_script) == printed(settle_output)
-    expect run_command("run -", input: three_way_script) == printed(three_way_output)
-    expect run_command("run -", input: fast_clock_script) == printed(fast_clock_output)
-    expect run_command("run -", input: late_message_script) == printed(late_message_output)
-    expect run_command("run -", input: retire_script) == printed(retire_output)
-    expect run_command("run -", input: retire_clone_script) == printed(retire_clone_output)
-    expect run_command("run -", input: retire_backup_script) == printed(retire_backup_output)
-    expect run_command("run -", input: retire_message_script) == printed(retire_message_output)
-    expect run_command("run -", input: take_turns_script) == printed(take_turns_output)
-  })
+fn example_names(extension: Str) -> Set<Text> {
+  Set.of(examples.filter_map(((file, _)) => file.strip_suffix(extension).map(name => "{name}")))
 }
 
-test "of the edits that nothing replaces, the latest by its own laptop's clock wins"
-    with scenarios {
+fn example_file(name: Str) -> Str {
+  (examples.first_where(((file, _)) => file == name) else panic("an example's file is missing")).1
+}
+
+test "examples/ holds just scripts, each with its output" {
+  scripts = example_names(".txt")
+  expect scripts.has("restore") and example_names(".out") == scripts
+  expect examples.size == 2 * scripts.size
+}
+
+test "each example prints what's kept beside it" with scenarios {
   with_tool(() => {
-    expect run_command("run -", input: clock_put_right_script) == printed(clock_put_right_output)
-    expect run_command("run -", input: later_removal_script) == printed(later_removal_output)
-    expect run_command("run -", input: conflict_order_script) == printed(conflict_order_output)
-    expect run_command("run -", input: hidden_edit_wins_script) == printed(hidden_edit_wins_output)
+    name = each(example_names(".txt").keys())
+    expect run_command("run -", input: example_file("{name}.txt"))
+      == printed(example_file("{name}.out"))
   })
 }
 
