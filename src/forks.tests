@@ -1,6 +1,7 @@
 // When there's a fork, and what its branches are called, as the command tells of it.
+// tally.tests has how forks are counted.
 import server/scenarios { run_command }
-import ./main { printed, refused, with_tool }
+import ./main { refused, with_tool }
 
 test "an edit that a restore wipes before anyone hears of it is reported, and is no fork"
     with scenarios {
@@ -58,90 +59,5 @@ test "a laptop can't be given the name of another's branch" with scenarios {
     steps = "laptop ann\nclone ann twin\nset ann font 12\nset twin font 14\nlaptop ann@1.6ba285"
     expect run_command("run -", input: steps)
       == refused("line 5: ann@1.6ba285 could be mistaken for a branch's identity")
-  })
-}
-
-test "a fork that was found is counted, even if restores then wipe it" with scenarios {
-  with_tool(() => {
-    steps = """
-      laptop ann
-      clone ann twin
-      set ann font 12
-      backup ann monday
-      set twin font 14
-      sync ann twin
-      restore ann monday
-      restore twin monday
-      """
-
-    totals = run_command("run - --brief", input: steps).stdout.lines()
-    expect totals[1] == "Forks: 1 found, 1 wiped by a restore"
-  })
-}
-
-// Ann and her clone fork, just after the change that's in the backup `image`.
-const forked_image = """
-  laptop ann
-  set ann font serif
-  backup ann image
-  clone ann bob
-  set ann theme dark
-  set bob theme light
-  """
-
-test "a wiped fork is counted, though a new one starts at the same place" with scenarios {
-  with_tool(() => {
-    steps = """
-      sync ann bob
-      restore ann image
-      restore bob image
-      set ann volume 3
-      set bob zoom 2
-      sync ann bob
-      """
-
-    expect run_command("run - --brief", input: "{forked_image}\n{steps}") == printed(
-      "Edits: 5 made, 3 kept, 2 wiped by a restore\nForks: 2 found, 1 wiped by a restore\n"
-        + "Rescued edits: 2\nConflicts: 0 open\nMessages: 10 sent, 0 lost, 0 repeated\n"
-    )
-  })
-}
-
-test "two forks that share a branch count as one" with scenarios {
-  with_tool(() => {
-    steps = """
-      backup ann dark
-      sync ann bob
-      restore ann dark
-      restore bob image
-      set bob zoom 2
-      sync ann bob
-      """
-
-    expect run_command("run - --brief", input: "{forked_image}\n{steps}") == printed(
-      "Edits: 4 made, 3 kept, 1 wiped by a restore\nForks: 1 found\n"
-        + "Rescued edits: 2\nConflicts: 0 open\nMessages: 10 sent, 0 lost, 0 repeated\n"
-    )
-  })
-}
-
-test "two forks count as one once a third shares a branch with each" with scenarios {
-  with_tool(() => {
-    steps = """
-      sync ann bob
-      laptop cat
-      laptop dan
-      restore cat image
-      restore dan image
-      set cat volume 3
-      set dan zoom 2
-      sync cat dan
-      sync ann cat
-      """
-
-    expect run_command("run - --brief", input: "{forked_image}\n{steps}") == printed(
-      "Edits: 5 made, 5 kept, 0 wiped by a restore\nForks: 1 found\n"
-        + "Rescued edits: 4\nConflicts: 1 open\nMessages: 23 sent, 0 lost, 0 repeated\n"
-    )
   })
 }

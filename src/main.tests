@@ -1,5 +1,5 @@
 // Tests of the command itself, which run the real main on a simulated machine. What a run finds is
-// tested by topic, in forks.tests, conflicts.tests and retiring.tests.
+// tested by topic, in forks.tests, tally.tests, conflicts.tests and retiring.tests.
 import server/scenarios { CommandResult, run_command }
 
 const examples: [(Str, Str)] = embed "../examples/"
