@@ -65,8 +65,8 @@ Over slow links, a script has to `wait` between a `sync` and a `retire`, so that
 Over lossy ones, it may have to sync again.
 
 ## Scripts
-Each line is a step, and a line that starts with `#` is a comment. examples/ has 18 scripts, each
-with its output.
+Each line is a step, and a line that starts with `#` is a comment. examples/ has many scripts,
+each with its output.
 
 | Step | What happens |
 |-|-|

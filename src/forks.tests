@@ -59,5 +59,7 @@ test "a laptop can't be given the name of another's branch" with scenarios {
     steps = "laptop ann\nclone ann twin\nset ann font 12\nset twin font 14\nlaptop ann@1.6ba285"
     expect run_command("run -", input: steps)
       == refused("line 5: ann@1.6ba285 could be mistaken for a branch's identity")
+    expect run_command("run -", input: "laptop ann@home\nclone ann@home ann@2.b8b133\n")
+      == refused("line 2: ann@2.b8b133 could be mistaken for a branch's identity")
   })
 }

@@ -1,6 +1,6 @@
 // Tests of the command itself, which run the real main on a simulated machine. What a run finds is
 // tested by topic, in forks.tests, tally.tests, conflicts.tests and retiring.tests.
-import server/scenarios { CommandResult, run_command }
+import server/scenarios { CommandResult, run_command, write_file }
 
 const examples: [(Str, Str)] = embed "../examples/"
 
@@ -31,6 +31,50 @@ test "each example prints what's kept beside it" with scenarios {
     name = each(example_names(".txt").keys())
     expect run_command("run -", input: example_file("{name}.txt"))
       == printed(example_file("{name}.out"))
+  })
+}
+
+test "a script is read from a file, with CR LF, comments and extra spaces" with scenarios {
+  with_tool(() => {
+    write_file(
+      "week.txt",
+      "# A cut link, and a laptop that is off.\r\n\r\nlaptop ann\r\nlaptop bob\r\n"
+        + "  set\tann wallpaper   misty  #hills \r\ncut bob ann\r\nsync ann bob\r\n"
+        + "mend ann bob\r\ncrash bob\r\nsync ann bob\r\nshow bob\r\n",
+    )
+
+    output = """
+      laptop ann
+      laptop bob
+      set ann wallpaper misty #hills
+          ann saves ann#1
+      cut bob ann
+      sync ann bob
+          ann sends bob a message that's lost
+      mend ann bob
+      crash bob
+      sync ann bob
+          bob is off, and misses a message from ann
+      show bob
+          bob is bob, with no settings
+      (the links are mended, and all the laptops meet)
+          bob gets 1 change from ann
+
+      Laptops
+          ann is ann
+          bob is bob
+
+      Settings
+          wallpaper = misty #hills
+
+      Edits: 1 made, 1 kept, 0 wiped by a restore
+      Forks: 0 found
+      Rescued edits: 0
+      Conflicts: 0 open
+      Messages: 7 sent, 1 lost, 0 repeated
+      """
+
+    expect run_command("run week.txt") == printed("{output}\n")
   })
 }
 
@@ -119,5 +163,49 @@ test "without removals or a skew, a seed gives the story that it always did" wit
 
     mix = "--seed 7 --laptops 2 --edits 2 --syncs 1 --restores 1 --crashes 1"
     expect run_command("script {mix}") == printed("{story}\n")
+  })
+}
+
+test "with removals and a skew, a seed gives the story that it always did" with scenarios {
+  with_tool(() => {
+    story = """
+      links loss 10 repeat 10 delay 3
+      laptop ann
+      clock ann 4
+      backup ann ann-1
+      laptop bob
+      clock bob 3
+      backup bob bob-1
+      set bob brightness 11
+      clone ann cat
+      clock cat 8
+      backup cat cat-1
+      backup cat cat-2
+      cut bob ann
+      crash bob
+      restore ann ann-1
+      clock ann 9
+      mend bob ann
+      sync cat ann
+      restart bob
+      set bob brightness 85
+      unset cat font
+      sync cat bob
+      sync bob ann
+      set ann key-repeat 29
+      """
+
+    mix = "--seed 3 --laptops 2 --edits 3 --unsets 1 --syncs 3 --restores 1 --crashes 1 --skew 9"
+    expect run_command("script {mix}") == printed("{story}\n")
+  })
+}
+
+test "a seed gives the totals that it always did" with scenarios {
+  with_tool(() => {
+    mix = "--seed 7 --unsets 10 --skew 1000 --restores 6 --clones 2 --delay 0"
+    expect run_command("random --brief {mix}") == printed(
+      "Edits: 40 made, 39 kept, 1 wiped by a restore\nForks: 3 found\nRescued edits: 10\n"
+        + "Conflicts: 3 open\nMessages: 99 sent, 8 lost, 3 repeated\n"
+    )
   })
 }

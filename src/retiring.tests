@@ -114,6 +114,22 @@ test "a retire that would lose an edit is refused" with scenarios {
   })
 }
 
+test "a refused retire names the oldest lost edit, though a fresh backup holds it" with scenarios {
+  with_tool(() => {
+    steps = """
+      laptop ann
+      laptop bob
+      set ann theme dark
+      unset ann font
+      backup ann last
+      retire ann
+      show bob
+      """
+
+    expect run_command("run -", input: steps) == refused_loss(6, "ann")
+  })
+}
+
 test "a retire goes ahead if its laptop's edits reach another, even afterwards" with scenarios {
   with_tool(() => {
     steps = each(
