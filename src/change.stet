@@ -35,14 +35,14 @@ pub data Change {
   replaces: Frozen<Listing>,
 } where is_next(tag, follows)
 
-// Each of these tags stands for its session up to that number.
-pub spec fn covers(lasts: [Tag], tag: Tag) -> Bool {
-  any last in lasts { last.session == tag.session and tag.number <= last.number }
+// In a list of the last edits from each session, a tag stands for its session up to that number.
+pub spec fn Tag.stands_for(self, tag: Tag) -> Bool {
+  @session == tag.session and tag.number <= @number
 }
 
 // Whether a change shows, by itself, that its laptop held another.
 pub spec fn Change.lists(self, tag: Tag) -> Bool {
-  @replaces.covers(tag) or tag.session == @tag.session and tag.number < @tag.number
+  @replaces.stands_for(tag) or tag.session == @tag.session and tag.number < @tag.number
 }
 
 // Numbers count up by one, and a session has no gaps.

@@ -26,16 +26,19 @@ pub type Disk {
   // A setting's contenders are exactly its edits that have no replacement.
   claim every tag, change in @history.changes {
     @contests.get(change.key) is some(contest)
-      and contest.has_contender(tag) == not @history.has_replacement(change)
+      and contest.contenders.has(tag) == not @history.has_replacement(change)
   }
   claim every key, contest in @contests { is_drawn_from(contest, key, @history) }
   claim misses_no_edit(@contests, @history, @head)
 
 spec fn is_drawn_from(contest: Contest, key: Text, history: History) -> Bool {
-  (every _, tag in contest.contenders { history.changes.get(tag)?.key == key }) and every tag: Tag {
-    contest.replaced.covers(tag)
-      == any _, later in history.changes { later.key == key and later.replaces.covers(tag) }
-  }
+  (every tag: Tag {
+    if contest.contenders.has(tag) { history.changes.get(tag)?.key == key }
+  })
+    and every tag: Tag {
+      contest.replaced.covers(tag)
+        == any _, later in history.changes { later.key == key and later.replaces.stands_for(tag) }
+    }
 }
 
 // The edit is held, nothing here replaces it, and its value isn't the winner's.
@@ -102,7 +105,7 @@ fn Disk.listing_for(self, tag: Tag, key: Str) -> Listing {
   claim lists_unlisted(result, key, self)
 
   contest = @contests.get(key) else return Listing { owner: tag }
-  lasts = contest.unlisted.values()
+  lasts = contest.unlisted.tags()
   prove every last in lasts {
     any session: Session { unlisted(@contests, key, session) == last }
   }
@@ -187,13 +190,14 @@ pub fn Disk.hidden_edits(self, keys: Set<Text>) -> Set<Tag> {
     spec earlier = hidden
     contest = @contests.get(key) else continue
     winner = @settings.winners.get(key) else continue
-    for _, tag in contest.contenders {
+    for session, number in contest.contenders.numbers {
       invariant every each: Tag {
         hidden.has(each)
           == (earlier.has(each)
             or @hides(each) and @history.changes[each].key == key and not _rest.has(each.session))
       }
 
+      tag = Tag { session, number }
       if @history.changes[tag].value != winner.value { hidden.add(tag) }
     }
   }

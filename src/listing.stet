@@ -7,6 +7,7 @@ import ./change { Change, Tag }
 pub data Listing {
   owner: Tag,         // The edit that it was drawn up for.
   breadth: Size = 0,  // How many tags that edit had to list.
+  // A plain list, since every edit carries one and nothing looks a session up in it.
   tags: List<Tag> = [],
   base: Frozen<Listing>? = none,
 }
@@ -18,11 +19,9 @@ pub spec fn Listing.has(self, tag: Tag) -> Bool {
   @tags.has(tag) or @base is some(base) and base.has(tag)
 }
 
-pub spec fn Listing.covers(self, tag: Tag) -> Bool {
+pub spec fn Listing.stands_for(self, tag: Tag) -> Bool {
   opaque
-  any last: Tag {
-    @has(last) and last.session == tag.session and tag.number <= last.number
-  }
+  any last: Tag { @has(last) and last.stands_for(tag) }
 }
 
 // Builds on the earlier listing if all that it lists is held, and if that saves half the tags and

@@ -1,6 +1,6 @@
 // The value that each setting shows. Ranks never depend on identities or on when a change arrived,
 // so relabeling or resending an old change can't make it win.
-import ./change { Change }
+import ./change { Change, Tag }
 import ./contest { Contest }
 import ./history { History }
 
@@ -15,27 +15,31 @@ pub fn Settings.value(self, key: Str) -> Text? { @winners.get(key)?.value }
 // edit replaces the winner with an earlier stamp, all the contenders are ranked again.
 pub fn Settings.update(edit self, change: Change, contest: Contest, history: History) {
   proved require history.holds(change)
-  proved require every _, tag in contest.contenders { history.changes.get(tag)?.key == change.key }
+  proved require every tag: Tag {
+    if contest.contenders.has(tag) { history.changes.get(tag)?.key == change.key }
+  }
 
   claim has_updated(change, contest, history, old self, self)
 
-  if contest.has_contender(change.tag) { @apply(change) }
-  if @winners.get(change.key) is some(winner) and not contest.has_contender(winner.tag) {
+  if contest.contenders.has(change.tag) { @apply(change) }
+  if @winners.get(change.key) is some(winner) and not contest.contenders.has(winner.tag) {
     _ = @winners.swap_remove(change.key)
-    for _, tag in contest.contenders {
+    for session, number in contest.contenders.numbers {
       invariant every key: Text {
         key == change.key or @winners.get(key) == (old @winners).get(key)
       }
 
       invariant if @winners.get(change.key) is some(best) {
-        best.key == change.key and history.holds(best) and contest.has_contender(best.tag)
+        best.key == change.key and history.holds(best) and contest.contenders.has(best.tag)
       }
 
-      invariant every each, rival in contest.contenders {
-        _rest.has(each) or @beats(history.changes[rival])
+      invariant every rival: Tag {
+        if contest.contenders.has(rival) {
+          _rest.has(rival.session) or @beats(history.changes[rival])
+        }
       }
 
-      @apply(history.changes[tag])
+      @apply(history.changes[Tag { session, number }])
     }
   }
 }
@@ -57,14 +61,14 @@ pub spec fn has_updated(
     key == change.key or after.winners.get(key) == before.winners.get(key)
   })
     and (if after.winners.get(change.key) is some(winner) {
-      contest.has_contender(winner.tag)
+      contest.contenders.has(winner.tag)
         and (before.winners.get(change.key) == winner
           or winner.key == change.key and history.holds(winner))
     } else {
       true
     })
-    and every _, tag in contest.contenders {
-      if history.changes.get(tag) is some(rival) and (rival == change or before.beats(rival)) {
+    and every tag, rival in history.changes {
+      if contest.contenders.has(tag) and (rival == change or before.beats(rival)) {
         after.beats(rival)
       }
     }

@@ -14,7 +14,7 @@ proof fn contests_keep_up(change: Change, was: Disk, history: History, contests:
   claim every key, contest in contests { is_drawn_from(contest, key, history) }
   claim every tag, each in history.changes {
     contests.get(each.key) is some(contest)
-      and contest.has_contender(tag) == not history.has_replacement(each)
+      and contest.contenders.has(tag) == not history.has_replacement(each)
   }
 
   prove every tag, _ in was.history.changes {
@@ -31,13 +31,12 @@ proof fn contests_keep_up(change: Change, was: Disk, history: History, contests:
   prove every tag: Tag {
     (was.contests.get(change.key) else Contest()).replaced.covers(tag)
       == any _, later in was.history.changes {
-        later.key == change.key and later.replaces.covers(tag)
+        later.key == change.key and later.replaces.stands_for(tag)
       }
   }
 
-  prove every _, tag in contests[change.key].contenders { contests[change.key].has_contender(tag) }
-  prove every _, tag in contests[change.key].contenders {
-    history.changes.get(tag)?.key == change.key
+  prove every tag: Tag {
+    if contests[change.key].contenders.has(tag) { history.changes.get(tag)?.key == change.key }
   }
 
   prove is_drawn_from(contests[change.key], change.key, history)
@@ -47,9 +46,9 @@ proof fn contests_keep_up(change: Change, was: Disk, history: History, contests:
     other_contests_stay(change, contest, key, was.history, history)
   }
 
-  prove contests[change.key].has_contender(change.tag) == not history.has_replacement(change)
+  prove contests[change.key].contenders.has(change.tag) == not history.has_replacement(change)
   prove every tag, each in was.history.changes {
-    contests[each.key].has_contender(tag) == not history.has_replacement(each)
+    contests[each.key].contenders.has(tag) == not history.has_replacement(each)
   } by {
     cases each.key == change.key
   }
@@ -79,7 +78,7 @@ proof fn winners_keep_up(
   require adds_just(change, was.history, history)
   require has_updated(change, contest, history, was.settings, settings)
   require every tag, each in history.changes {
-    each.key != change.key or contest.has_contender(tag) == not history.has_replacement(each)
+    each.key != change.key or contest.contenders.has(tag) == not history.has_replacement(each)
   }
 
   claim every key, winner in settings.winners {

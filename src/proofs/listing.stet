@@ -18,7 +18,7 @@ spec fn misses_no_edit(contests: Contests, history: History, head: Point) -> Boo
 }
 
 spec fn unlisted(contests: Contests, key: Text, session: Session) -> Tag? {
-  (try contests.get(key)).unlisted.get(session)
+  Tag { session, number: try (try contests.get(key)).unlisted.numbers.get(session) }
 }
 
 // It has all that the disk has yet to list for this setting, and nothing that the disk lacks.
@@ -82,7 +82,7 @@ proof fn edit_lists_the_rest(change: Change, was: Disk, history: History, contes
   }
 
   prove every tag: Tag {
-    was.history.changes.has(tag) or not change.replaces.covers(tag)
+    was.history.changes.has(tag) or not change.replaces.stands_for(tag)
   }
 
   prove every _, held in was.history.changes {
