@@ -1,4 +1,5 @@
 // All that a laptop saves, and so all that a backup or a clone copies.
+import ./backlog { Backlog }
 import ./change { Change, Identity, Mark, Point, Session, Tag, last_number }
 import ./contest { Contest }
 import ./history { History, adds_just, no_new_fork, only_forks_rename, precedes }
@@ -7,13 +8,17 @@ import ./settings { Settings }
 
 part proofs/hiding, proofs/listing
 
-type Contests = Map<Text, Contest>
+// What a disk keeps track of for one setting. One map holds both parts, since every edit updates
+// both.
+data Tracker { contest: Contest = Contest(), backlog: Backlog = Backlog() }
+
+type Trackers = Map<Text, Tracker>
 
 pub type Disk {
   pub readonly history: History = History(),
   pub readonly settings: Settings = Settings(),
   pub readonly head: Point,  // Just after the last edit that was made on this disk.
-  contests: Contests = Map(),
+  trackers: Trackers = Map(),
 }
   claim @history.reaches(@head)
   // Of a setting's edits that have no replacement, the one that ranks highest is showing.
@@ -25,11 +30,11 @@ pub type Disk {
   }
   // A setting's contenders are exactly its edits that have no replacement.
   claim every tag, change in @history.changes {
-    @contests.get(change.key) is some(contest)
-      and contest.contenders.has(tag) == not @history.has_replacement(change)
+    @trackers.get(change.key) is some(tracker)
+      and tracker.contest.contenders.has(tag) == not @history.has_replacement(change)
   }
-  claim every key, contest in @contests { is_drawn_from(contest, key, @history) }
-  claim misses_no_edit(@contests, @history, @head)
+  claim every key, tracker in @trackers { is_drawn_from(tracker.contest, key, @history) }
+  claim misses_no_edit(@trackers, @history, @head)
 
 spec fn is_drawn_from(contest: Contest, key: Text, history: History) -> Bool {
   (every tag: Tag {
@@ -90,13 +95,13 @@ pub fn Disk.set(edit self, key: Str, value: Str?, mark: Mark, now: Int) -> Chang
     replaces: Frozen.of(@listing_for(tag, key)),
   }
 
-  is_listed = @contests.get(key) is some(contest) and contest.replaced.covers(tag)
+  is_listed = @trackers.get(key) is some(tracker) and tracker.contest.replaced.covers(tag)
   if is_listed or not @keep(change) { panic("two boots drew the same session mark") }
   proof no_new_fork(change, old @history, @history)
   prove @history.is_fork(change.follows) == (old @history).followers.has(change.follows)
   @head = :after(tag)
-  @contests[key].start_over(tag)
-  proof edit_lists_the_rest(change, old self, @history, @contests)
+  @trackers[key].backlog.start_over(tag)
+  proof edit_lists_the_rest(change, old self, @history, @trackers)
   proof edit_stands_alone(change, old self, @history)
   change
 }
@@ -104,13 +109,14 @@ pub fn Disk.set(edit self, key: Str, value: Str?, mark: Mark, now: Int) -> Chang
 fn Disk.listing_for(self, tag: Tag, key: Str) -> Listing {
   claim lists_unlisted(result, key, self)
 
-  contest = @contests.get(key) else return Listing { owner: tag }
-  lasts = contest.unlisted.tags()
-  prove every last in lasts {
-    any session: Session { unlisted(@contests, key, session) == last }
+  tracker = @trackers.get(key) else return Listing { owner: tag }
+  prove every last: Tag {
+    if tracker.backlog.unlisted.has(last) {
+      last_unlisted(@trackers, key, last.session) == last.number
+    }
   }
 
-  Listing(tag, lasts, contest.broadest, @history.changes)
+  tracker.backlog.listing_for(tag, @history.changes)
 }
 
 // The edit lists only what was held before it. Each earlier edit of its setting is listed by it, or
@@ -159,17 +165,19 @@ pub fn Disk.keep(edit self, change: Change) -> Bool {
   }
 
   claim every key: Text {
-    key == change.key or identical(@contests.get(key), (old @contests).get(key))
+    key == change.key or identical(@trackers.get(key), (old @trackers).get(key))
   }
 
   claim @head == old @head
 
   if not @history.add(change) { return false }
-  @contests.get_or_insert(change.key, Contest()).enter(change)
-  proof contests_keep_up(change, old self, @history, @contests)
-  @settings.update(change, @contests[change.key], @history)
-  proof winners_keep_up(change, old self, @history, @contests[change.key], @settings)
-  proof arrival_is_noted(change, old self, @history, @contests)
+  edit tracker = @trackers.get_or_insert(change.key, Tracker {})
+  tracker.contest.enter(change)
+  tracker.backlog.add(change)
+  proof contests_keep_up(change, old self, @history, @trackers)
+  @settings.update(change, @trackers[change.key].contest, @history)
+  proof winners_keep_up(change, old self, @history, @trackers[change.key].contest, @settings)
+  proof arrival_is_noted(change, old self, @history, @trackers)
   true
 }
 
@@ -188,9 +196,9 @@ pub fn Disk.hidden_edits(self, keys: Set<Text>) -> Set<Tag> {
     }
 
     spec earlier = hidden
-    contest = @contests.get(key) else continue
+    tracker = @trackers.get(key) else continue
     winner = @settings.winners.get(key) else continue
-    for session, number in contest.contenders.numbers {
+    for session, number in tracker.contest.contenders.numbers {
       invariant every each: Tag {
         hidden.has(each)
           == (earlier.has(each)

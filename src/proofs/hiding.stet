@@ -4,17 +4,21 @@ part of disk
 import ../contest { has_entered }
 import ../settings { has_updated }
 
-proof fn contests_keep_up(change: Change, was: Disk, history: History, contests: Contests) {
-  require adds_just(change, was.history, history), contests.has(change.key)
-  require has_entered(change, was.contests.get(change.key) else Contest(), contests[change.key])
+proof fn contests_keep_up(change: Change, was: Disk, history: History, trackers: Trackers) {
+  require adds_just(change, was.history, history), trackers.has(change.key)
+  require has_entered(
+    change,
+    was.trackers.get(change.key)?.contest else Contest(),
+    trackers[change.key].contest,
+  )
   require every key: Text {
-    key == change.key or identical(contests.get(key), was.contests.get(key))
+    key == change.key or identical(trackers.get(key), was.trackers.get(key))
   }
 
-  claim every key, contest in contests { is_drawn_from(contest, key, history) }
+  claim every key, tracker in trackers { is_drawn_from(tracker.contest, key, history) }
   claim every tag, each in history.changes {
-    contests.get(each.key) is some(contest)
-      and contest.contenders.has(tag) == not history.has_replacement(each)
+    trackers.get(each.key) is some(tracker)
+      and tracker.contest.contenders.has(tag) == not history.has_replacement(each)
   }
 
   prove every tag, _ in was.history.changes {
@@ -29,26 +33,29 @@ proof fn contests_keep_up(change: Change, was: Disk, history: History, contests:
   }
 
   prove every tag: Tag {
-    (was.contests.get(change.key) else Contest()).replaced.covers(tag)
+    (was.trackers.get(change.key)?.contest else Contest()).replaced.covers(tag)
       == any _, later in was.history.changes {
         later.key == change.key and later.replaces.stands_for(tag)
       }
   }
 
   prove every tag: Tag {
-    if contests[change.key].contenders.has(tag) { history.changes.get(tag)?.key == change.key }
+    if trackers[change.key].contest.contenders.has(tag) {
+      history.changes.get(tag)?.key == change.key
+    }
   }
 
-  prove is_drawn_from(contests[change.key], change.key, history)
-  prove every key, contest in was.contests {
-    if key != change.key { is_drawn_from(contest, key, history) }
+  prove is_drawn_from(trackers[change.key].contest, change.key, history)
+  prove every key, tracker in was.trackers {
+    if key != change.key { is_drawn_from(tracker.contest, key, history) }
   } by {
-    other_contests_stay(change, contest, key, was.history, history)
+    other_contests_stay(change, tracker.contest, key, was.history, history)
   }
 
-  prove contests[change.key].contenders.has(change.tag) == not history.has_replacement(change)
+  prove trackers[change.key].contest.contenders.has(change.tag)
+    == not history.has_replacement(change)
   prove every tag, each in was.history.changes {
-    contests[each.key].contenders.has(tag) == not history.has_replacement(each)
+    trackers[each.key].contest.contenders.has(tag) == not history.has_replacement(each)
   } by {
     cases each.key == change.key
   }
@@ -134,8 +141,8 @@ pub proof fn only_rivals_hide(before: Disk, after: Disk, tag: Tag) {
 // A new edit is the only one of its setting that has no replacement.
 proof fn edit_stands_alone(change: Change, was: Disk, history: History) {
   require adds_just(change, was.history, history), lists_all_held(change, was.history, history)
-  require not (was.contests.get(change.key) is some(contest)
-    and contest.replaced.covers(change.tag))
+  require not (was.trackers.get(change.key) is some(tracker)
+    and tracker.contest.replaced.covers(change.tag))
 
   claim not history.has_replacement(change)
   claim every _, held in was.history.changes {
@@ -147,6 +154,6 @@ proof fn edit_stands_alone(change: Change, was: Disk, history: History) {
     later.key != change.key or not later.lists(change.tag)
   } by {
     session_is_whole(was.history, tag)
-    prove was.contests.has(later.key)
+    prove was.trackers.has(later.key)
   }
 }
