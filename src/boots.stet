@@ -1,16 +1,16 @@
-// The session history that laptops compare when they meet. A boot starts a new session each time
-// that it goes on from another copy's edits, but all its changes lie on one line. So a laptop that
-// holds one holds the earlier ones too, and one entry for each boot says exactly what it holds.
+// The changes that a laptop holds, by the boot that made them, and the summary of those that
+// laptops compare when they meet. A boot starts a new session each time that it goes on from
+// another copy's edits, but all its changes lie on one line. So a laptop that holds one holds the
+// earlier ones too, and one entry for each boot says exactly what it holds.
 import ./change { Mark, Number, Tag }
 
 // The number of the last change that's held from each boot.
 pub data Summary { last_numbers: Map<Mark, Number> = Map() }
 
-pub spec fn Summary.covers(self, tag: Tag) -> Bool {
+pub spec fn Summary.includes(self, tag: Tag) -> Bool {
   @last_numbers.get(tag.session.mark) is some(last) and tag.number <= last
 }
 
-// The changes that a laptop holds, by the boot that made them.
 pub type Boots { pub readonly summary: Summary = Summary {}, tags: Map<Mark, List<Tag>> = Map() }
   claim every mark: Mark {
     @summary.last_numbers.get(mark) == @tags.get(mark)?.last()?.number
@@ -37,14 +37,15 @@ pub fn Boots.add(edit self, tag: Tag) {
   @summary.last_numbers[tag.session.mark] = tags[tags.size - 1].number
 }
 
-// The changes that are held here, and that another laptop's summary doesn't cover.
+// The changes that are held here, and that another laptop's summary doesn't include.
 pub fn Boots.beyond(self, theirs: Summary) -> List<Tag> {
-  claim every tag: Tag { result.has(tag) == (@has(tag) and not theirs.covers(tag)) }
+  claim every tag: Tag { result.has(tag) == (@has(tag) and not theirs.includes(tag)) }
 
   var missing = List<Tag>()
   for mark, last in @summary.last_numbers {
     invariant every tag: Tag {
-      missing.has(tag) == (not _rest.has(tag.session.mark) and @has(tag) and not theirs.covers(tag))
+      missing.has(tag)
+        == (not _rest.has(tag.session.mark) and @has(tag) and not theirs.includes(tag))
     }
 
     last_shared = theirs.last_numbers.get(mark) else 0
@@ -61,9 +62,9 @@ fn count_up_to(tags: [Tag], number: Int) -> Int {
   if tags.find_last_where(tag => tag.number <= number) is some(at) { at + 1 } else { 0 }
 }
 
-// A summary covers just the changes that are held, and those that their boots made before them.
+// A summary includes just the changes that are held, and those that their boots made before them.
 pub proof fn summary_is_of_held(boots: Boots, tag: Tag) {
-  claim boots.summary.covers(tag) == any last: Tag {
+  claim boots.summary.includes(tag) == any last: Tag {
     boots.has(last) and last.session.mark == tag.session.mark and tag.number <= last.number
   }
 }

@@ -114,7 +114,7 @@ pub spec fn are_tags_unique(ours: History, theirs: History) -> Bool {
 
 // Our summary tells them just which of their changes we hold. Fresh marks see to this too.
 pub spec fn is_summary_exact(ours: History, theirs: History) -> Bool {
-  every tag, _ in theirs.changes { ours.boots.summary.covers(tag) == ours.changes.has(tag) }
+  every tag, _ in theirs.changes { ours.boots.summary.includes(tag) == ours.changes.has(tag) }
 }
 
 // The point has a new identity exactly if it's now on a branch that starts after its old identity
@@ -230,8 +230,8 @@ fn first_number(identity: Identity) -> Int { identity.branch?.number else 0 }
 // The changes that a laptop with this summary lacks, each after the one that it follows. Those with
 // one number come in the order that their sessions were first heard of.
 pub fn History.missing_from(self, theirs: Summary) -> List<Change> {
-  claim every change in result { @holds(change) and not theirs.covers(change.tag) }
-  claim every tag, change in @changes { theirs.covers(tag) or result.has(change) }
+  claim every change in result { @holds(change) and not theirs.includes(change.tag) }
+  claim every tag, change in @changes { theirs.includes(tag) or result.has(change) }
   claim is_in_order(result)
 
   var missing = @boots.beyond(theirs).map(tag => (tag, @session_position(tag)))

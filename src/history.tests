@@ -81,7 +81,7 @@ test "a change made on a known branch is rescued by a later fork, and not by an 
   expect history_of(known + [change_after(left, 3)]).is_rescued(informed.tag)
 }
 
-test "comparing sessions shows what each side lacks, even when their numbers match" {
+test "comparing summaries shows what each side lacks, even when their numbers match" {
   trunk = first_change(1)
   before_restore = change_after(trunk, 1)
   after_restore = change_after(trunk, 2)

@@ -205,7 +205,7 @@ spec fn can_follow(changes: [Change], history: History) -> Bool {
 // The changes include all of the history that this summary lacks.
 spec fn catches_up(changes: [Change], theirs: Summary, history: History) -> Bool {
   is_in_order(changes)
-    and every tag, change in history.changes { theirs.covers(tag) or changes.has(change) }
+    and every tag, change in history.changes { theirs.includes(tag) or changes.has(change) }
 }
 
 proof fn renaming_is_reported(forks: [Point], before: History, after: History, point: Point) {

@@ -224,13 +224,13 @@ pub proof fn nodes_are_compatible(fleet: Fleet, a: Size, b: Size) {
   prove is_summary_exact(theirs, ours) by { summaries_are_exact(fleet, b) }
 }
 
-// A node's summary covers every edit that it holds, and no other that was ever made.
+// A node's summary includes every edit that it holds, and no other that was ever made.
 pub proof fn summaries_are_exact(fleet: Fleet, at: Size) {
   require at < fleet.nodes.size
 
   spec history = fleet.nodes[at].disk.history
   claim every tag, _ in fleet.edits.changes {
-    history.boots.summary.covers(tag) == history.changes.has(tag)
+    history.boots.summary.includes(tag) == history.changes.has(tag)
   } by {
     summary_is_of_held(history.boots, tag)
     prove every last, _ in history.changes {

@@ -26,7 +26,7 @@ pub fn meet(edit caller: Node, edit peer: Node) -> List<Point> {
   prove if is_sound { can_follow(carried(answer), caller.disk.history) }
   receipt = caller.receive(answer)
   prove answer is :answer(theirs, _) and theirs == peer.disk.history.boots.summary
-  prove every tag, _ in peer.disk.history.changes { peer.disk.history.boots.summary.covers(tag) }
+  prove every tag, _ in peer.disk.history.changes { peer.disk.history.boots.summary.includes(tag) }
   prove if is_sound { is_summary_exact(peer.disk.history, caller.disk.history) }
   prove if is_sound {
     every tag, change in caller.disk.history.changes {
