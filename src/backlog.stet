@@ -24,7 +24,11 @@ pub fn Backlog.add(edit self, change: Change) {
   }
 
   @unlisted.put(change.tag)
-  if change.replaces.breadth >= (@broadest?.breadth else 1) { @broadest = change.replaces }
+
+  // An empty listing is nothing to build on. Of two as broad, the newer is likelier to be up to
+  // date.
+  breadth = change.replaces.breadth
+  if breadth > 0 and breadth >= (@broadest?.breadth else 0) { @broadest = change.replaces }
 }
 
 // The listing for the disk's next edit, which will have this tag.

@@ -95,8 +95,9 @@ pub fn Disk.set(edit self, key: Str, value: Str?, mark: Mark, now: Int) -> Chang
     replaces: Frozen.of(@listing_for(tag, key)),
   }
 
-  is_listed = @trackers.get(key) is some(tracker) and tracker.contest.replaced.covers(tag)
-  if is_listed or not @keep(change) { panic("two boots drew the same session mark") }
+  // Only a repeated mark can give a new edit a tag that's already replaced or held. An edit with a
+  // replaced tag wouldn't show, so the proof that it does (edit_stands_alone) relies on this test.
+  if @is_replaced(tag, key) or not @keep(change) { panic("two boots drew the same session mark") }
   proof no_new_fork(change, old @history, @history)
   prove @history.is_fork(change.follows) == (old @history).followers.has(change.follows)
   @head = :after(tag)
@@ -104,6 +105,11 @@ pub fn Disk.set(edit self, key: Str, value: Str?, mark: Mark, now: Int) -> Chang
   proof edit_lists_the_rest(change, old self, @history, @trackers)
   proof edit_stands_alone(change, old self, @history)
   change
+}
+
+// Whether a held edit of this setting lists the tag, which needn't be held itself.
+fn Disk.is_replaced(self, tag: Tag, key: Str) -> Bool {
+  @trackers.get(key) is some(tracker) and tracker.contest.replaced.covers(tag)
 }
 
 fn Disk.listing_for(self, tag: Tag, key: Str) -> Listing {

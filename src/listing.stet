@@ -24,8 +24,9 @@ pub spec fn Listing.stands_for(self, tag: Tag) -> Bool {
   any last: Tag { @has(last) and last.stands_for(tag) }
 }
 
-// Builds on the earlier listing if all that it lists is held, and if that saves half the tags and
-// doesn't double the whole.
+// Builds on the earlier listing if all that it lists is held, and if that's worth it. It has to
+// save over half the tags, or chains of bases would grow long for little gain. The whole can have
+// at most twice the tags that are needed, or outdated ones would pile up.
 pub fn Listing.new(
   owner: Tag,
   lasts: [Tag],
@@ -38,17 +39,37 @@ pub fn Listing.new(
   }
 
   breadth = lasts.size
-  if earlier is some(base) and base.breadth <= 2 * breadth {
-    inherited = base.unread_tags(Bases())
+  most_tags = 2 * breadth
+
+  // A base has at least as many tags as its breadth, so one that's too broad needn't be read.
+  if earlier is some(base) and base.breadth <= most_tags {
+    inherited = base.all_tags()
     known = Set.of(inherited)
     tags = lasts.filter(tag => not known.has(tag))
-    is_worth_it = 2 * tags.size < breadth and tags.size + inherited.size <= 2 * breadth
-    if is_worth_it and inherited.all(tag => held.has(tag)) {
+    saves_half = 2 * tags.size < breadth
+    stays_small = tags.size + inherited.size <= most_tags
+    if saves_half and stays_small and inherited.all(tag => held.has(tag)) {
       return Listing { owner, breadth, tags, base }
     }
   }
 
   Listing { owner, breadth, tags: lasts }
+}
+
+fn Listing.all_tags(self) -> List<Tag> {
+  claim every tag: Tag { result.has(tag) == @has(tag) }
+
+  var tags = copy @tags, next = copy @base
+  while next is some(base) {
+    invariant every tag: Tag {
+      @has(tag) == (tags.has(tag) or next is some(rest) and rest.has(tag))
+    }
+
+    tags.extend(base.tags)
+    next = base.base
+  }
+
+  tags
 }
 
 // Its tags, apart from those in bases that have been read before.

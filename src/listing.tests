@@ -34,7 +34,7 @@ test "an edit doesn't build on a listing of one that its laptop lacks" {
   held = changes.filter(change => change != lacked)
   own = disk_of(held).set("theme", "mine", 99, 1)
 
-  expect Set.of(own.replaces.unread_tags(Bases())) == Set.of(held.map(change => change.tag))
+  expect Set.of(own.replaces.all_tags()) == Set.of(held.map(change => change.tag))
   expect disk_of([lacked, own]).hidden_edits(Set.of(["theme"])) == Set.of([lacked.tag])
 }
 

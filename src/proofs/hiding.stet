@@ -141,8 +141,7 @@ pub proof fn only_rivals_hide(before: Disk, after: Disk, tag: Tag) {
 // A new edit is the only one of its setting that has no replacement.
 proof fn edit_stands_alone(change: Change, was: Disk, history: History) {
   require adds_just(change, was.history, history), lists_all_held(change, was.history, history)
-  require not (was.trackers.get(change.key) is some(tracker)
-    and tracker.contest.replaced.covers(change.tag))
+  require not was.is_replaced(change.tag, change.key)
 
   claim not history.has_replacement(change)
   claim every _, held in was.history.changes {
