@@ -117,7 +117,11 @@ test "a run that fails its audit prints its report, and exits with 1" with scena
 
 test "an empty script has nothing to report" with scenarios {
   with_tool(() => {
-    expect run_command("run -").stdout.contains("Edits: 0 made, 0 kept")
+    expect run_command("run -") == printed(
+      "(the links are mended, and all the laptops meet)\n\n"
+        + "Edits: 0 made, 0 kept, 0 wiped by a restore\nForks: 0 found\nRescued edits: 0\n"
+        + "Conflicts: 0 open\nMessages: 0 sent, 0 lost, 0 repeated\n"
+    )
   })
 }
 

@@ -7,10 +7,9 @@ import ./words
 import ./world { World }
 
 pub fn details(world: World) -> Text {
-  names = world.names()
-  disk = world.disk(names.first() else return "")
+  disk = world.settled_disk() else return ""
   history = disk.history
-  laptops = names.map(name => "{name} is {words.identity(world.disk(name).identity())}")
+  laptops = world.names().map(name => "{name} is {words.identity(world.disk(name).identity())}")
   rescues = rescued(history).map(tag => words.rescue(history.changes[tag], history.labels[tag]))
   forks = history.forks().map(point => {
     words.fork(point, history.identity_at(point), history.branches_at(point))
@@ -27,25 +26,29 @@ pub fn details(world: World) -> Text {
     + section("Conflicts", conflicts.open_on(disk).map(conflict => words.conflict(conflict)))
 }
 
+// What the laptops are left with.
+data Kept { edits: Int = 0, rescues: Int = 0, conflicts: Int = 0 }
+
+fn kept_on(disk: Disk) -> Kept {
+  Kept {
+    edits: disk.history.changes.size,
+    rescues: rescued(disk.history).size,
+    conflicts: conflicts.open_on(disk).size,
+  }
+}
+
 pub fn totals(world: World) -> Text {
-  disk = if world.names().first() is some(name) { world.disk(name) } else { Disk("") }
-  history = disk.history
-  traffic = world.network.traffic
+  kept = if world.settled_disk() is some(disk) { kept_on(disk) } else { Kept {} }
   made = world.ledger.edit_count()
   wiped = world.ledger.wiped_edits().size
-  rescues = rescued(history).size
+  forks = world.forks
+  aside = if forks.wiped == 0 { "" } else { ", {forks.wiped} wiped by a restore" }
+  traffic = world.network.traffic
 
-  // A listed fork can have a branch that no message told of, if its laptop's own edit started it.
-  listed = history.forks()
-  var found = copy world.found_forks
-  for point in listed { found.add(history, point) }
-  wiped_forks = found.count - listed.size
-  aside = if wiped_forks == 0 { "" } else { ", {wiped_forks} wiped by a restore" }
-
-  "Edits: {made} made, {history.changes.size} kept, {wiped} wiped by a restore\n"
-    + "Forks: {found.count} found{aside}\n"
-    + "Rescued edits: {rescues}\n"
-    + "Conflicts: {conflicts.open_on(disk).size} open\n"
+  "Edits: {made} made, {kept.edits} kept, {wiped} wiped by a restore\n"
+    + "Forks: {forks.found} found{aside}\n"
+    + "Rescued edits: {kept.rescues}\n"
+    + "Conflicts: {kept.conflicts} open\n"
     + "Messages: {traffic.sent} sent, {traffic.lost} lost, {traffic.repeated} repeated\n"
 }
 

@@ -44,14 +44,15 @@ pub type World {
   pub readonly now: Int = 0,
   pub readonly network: Network,
   pub readonly ledger: Ledger = Ledger(),
-  pub readonly found_forks: Tally = Tally(),  // Even those that are no longer on any disk.
+  pub readonly forks: Tally = Tally(),  // The count is complete once the world has settled.
   machines: Map<Text, Machine> = Map(),
-  retired_count: Int = 0,
+  retired_count: Int = 0,  // Kept so that a `retire` needn't visit every machine to count them.
   backups: Map<Text, Disk> = Map(),
   clocks: Map<Text, Offset> = Map(),  // A laptop that isn't here has the true time.
   marks: Marks,
   events: List<Event> = [],  // Those of the step that's being taken.
 }
+  claim @retired_count == @machines.count((_, machine) => machine is :retired)
   // Nothing boots a retired laptop, or gives its name to another.
   claim every method {
     every name: Text {
@@ -78,12 +79,20 @@ pub fn World.disk(self, laptop: Str) -> read Disk {
   }
 }
 
+// Once the world has settled, any laptop's disk stands for them all. A script may set up no laptop.
+pub fn World.settled_disk(self) -> read Disk? {
+  for name, machine in @machines {
+    if machine is not :retired { return @disk(name) }
+  }
+
+  none
+}
+
 // The rules that were broken, once the world has settled.
 pub fn World.audit(self) -> List<Breach> {
-  names = @names()
-  peer = Snapshot(@disk(names.first() else return []))
+  peer = Snapshot(@settled_disk() else return [])
   kept = @ledger.kept()
-  found = names.flat_map(name => @ledger.breaches(name, Snapshot(@disk(name)), peer, kept))
+  found = @names().flat_map(name => @ledger.breaches(name, Snapshot(@disk(name)), peer, kept))
   Breach.all.filter(breach => found.has(breach))
 }
 
@@ -104,7 +113,7 @@ pub fn World.run(edit self, step: Step) -> List<Event> {
   replace(edit @events, [])
 }
 
-// Ends every fault, boots the laptops that are off, and has everyone meet.
+// Ends every fault, boots the laptops that are off, has everyone meet, and finishes counting forks.
 pub fn World.settle(edit self) -> List<Event> {
   claim never uses Network.send except [World.send]
   claim never uses Node.receive except [World.deliver]
@@ -123,6 +132,11 @@ pub fn World.settle(edit self) -> List<Event> {
       @call(names[0], names[peer]) catch _ { panic("every laptop is running") }
       @deliver_until(@now + 1)
     }
+  }
+
+  if names.first() is some(first) {
+    :running(node) = @machines[first] else panic("every laptop is running")
+    @forks.finish(node.disk.history)
   }
 
   replace(edit @events, [])
@@ -289,7 +303,7 @@ fn World.deliver(edit self, packet: Packet) {
   if packet.message is :answer(_, changes) | :delivery(changes) { @ledger.deliver(laptop, changes) }
   for point in receipt.forks {
     @ledger.report_fork(laptop, point)
-    @found_forks.add(node.disk.history, point)
+    @forks.add(node.disk.history, point)
   }
 
   @events.append(news_of(receipt, node.disk, packet.from).map(news => Event { laptop, news }))
