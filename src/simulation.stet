@@ -1,9 +1,10 @@
 // Runs a script from start to end, and tells what happened.
+import ./events { Event }
 import ./ledger { Breach }
 import ./report
 import ./script { BadLine, Line }
 import ./words
-import ./world { Event, Mistake, World }
+import ./world { World }
 
 pub data Outcome { output: Text, breaches: List<Breach> }
 
@@ -11,7 +12,7 @@ pub fn run(lines: [Line], seed: u64, is_brief: Bool) -> Outcome {
   var world = World(seed), output = ""
   for line in lines {
     events = world.run(line.step) catch mistake {
-      fail BadLine { number: line.number, reason: explain(mistake) }
+      fail BadLine { number: line.number, reason: words.mistake(mistake) }
     }
 
     if not is_brief { output.add(timeline_entry(script.format(line.step), events)) }
@@ -34,8 +35,7 @@ fn check_retirements(lines: [Line], world: World) {
   lost = world.ledger.lost_by_retiring()
   for line in lines {
     if line.step is :retire(name) and lost.get(name) is some(change) {
-      reason = "retiring {name} would lose {words.edit_made(change)}, which no other laptop has"
-      fail BadLine { number: line.number, reason }
+      fail BadLine { number: line.number, reason: words.mistake(:would_lose(name, change)) }
     }
   }
 }
@@ -44,17 +44,4 @@ fn timeline_entry(heading: Str, events: [Event]) -> Text {
   var entry = "{heading}\n"
   for event in events { entry.add("    {words.event(event)}\n") }
   entry
-}
-
-fn explain(mistake: Mistake) -> Text {
-  match mistake {
-    :no_laptop(name) => "there's no laptop called {name}"
-    :no_backup(name) => "there's no backup called {name}"
-    :name_taken(name) => "there's already a laptop called {name}"
-    :branch_name(name) => "{name} could be mistaken for a branch's identity"
-    :is_off(name) => "{name} has crashed, and needs a restart first"
-    :own_peer(name) => "{name} has no link to itself"
-    :is_retired(name) => "{name} has been retired"
-    :last_laptop(name) => "{name} is the last laptop"
-  }
 }

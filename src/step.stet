@@ -1,4 +1,5 @@
-// The things that can happen in a simulation.
+// The things that can happen in a simulation, and the mistakes in asking for them.
+import ./change { Change }
 import ./network { Faults }
 
 // How many ticks a clock is ahead of the true time.
@@ -21,3 +22,15 @@ pub type Step =
   | links(Faults)
   | wait(ticks: u32)
   | show(laptop: Text)
+
+// Why a step can't be taken. words.stet says how each is written.
+pub type Mistake =
+  | no_laptop(Text)
+  | no_backup(Text)
+  | name_taken(Text)
+  | branch_name(Text)
+  | is_off(Text)
+  | own_peer(Text)
+  | is_retired(Text)
+  | last_laptop(Text)
+  | would_lose(laptop: Text, Change)

@@ -1,8 +1,9 @@
-// How identities, changes and events are written for the user.
+// How identities, changes, events and mistakes are written for the user.
 import ./change { Change, Identity, Point, last_number }
 import ./conflicts { Conflict, Side }
+import ./events { Event }
 import ./marks { prefix, prefix_digits }
-import ./world { Event }
+import ./step { Mistake }
 
 // As in ann@2.9f3a10: the branch of ann's history that starts at change 2, in the session whose
 // mark starts with 9f3a10.
@@ -70,8 +71,8 @@ pub fn event(event: Event) -> Text {
     :found_conflict(found) => "finds a conflict: {conflict(found)}"
     :has_conflict(open) => "has a conflict: {conflict(open)}"
     :lost_message(to) => "sends {to} a message that's lost"
-    :missed_message(from) => "is off, and misses a message from {from}"
-    :missed_for_good(from) => "is retired, and misses a message from {from}"
+    :missed_while_off(from) => "is off, and misses a message from {from}"
+    :missed_while_retired(from) => "is retired, and misses a message from {from}"
     :showed(label, winners) => {
       values = settings(winners)
       shown = if values.is_empty() { "no settings" } else { values.join(", ") }
@@ -80,4 +81,19 @@ pub fn event(event: Event) -> Text {
   }
 
   "{event.laptop} {news}"
+}
+
+pub fn mistake(mistake: Mistake) -> Text {
+  match mistake {
+    :no_laptop(name) => "there's no laptop called {name}"
+    :no_backup(name) => "there's no backup called {name}"
+    :name_taken(name) => "there's already a laptop called {name}"
+    :branch_name(name) => "{name} could be mistaken for a branch's identity"
+    :is_off(name) => "{name} has crashed, and needs a restart first"
+    :own_peer(name) => "{name} has no link to itself"
+    :is_retired(name) => "{name} has been retired"
+    :last_laptop(name) => "{name} is the last laptop"
+    :would_lose(name, change) =>
+      "retiring {name} would lose {edit_made(change)}, which no other laptop has"
+  }
 }

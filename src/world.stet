@@ -1,44 +1,20 @@
 // Simulated laptops, their backups and the network between them. The same seed and steps always
 // give the same events.
 import random
-import ./change { Change, Identity, Point, Tag }
-import ./conflicts { Conflict }
+import ./change { Identity }
+import ./conflicts
 import ./disk { Disk }
+import ./events { Event, News, news_of }
 import ./ledger { Breach, Ledger, Snapshot }
 import ./marks { Marks }
 import ./network { Network, Packet }
-import ./node { Node, Receipt }
-import ./step { Offset, Step }
+import ./node { Node }
+import ./step { Mistake, Offset, Step }
 import ./tally { Tally }
 import ./words
 
 // A retired laptop keeps just its name, so that no other can take it.
 type Machine = running(Node) | off(Disk) | retired
-
-pub type Mistake =
-  | no_laptop(Text)
-  | no_backup(Text)
-  | name_taken(Text)
-  | branch_name(Text)
-  | is_off(Text)
-  | own_peer(Text)
-  | is_retired(Text)
-  | last_laptop(Text)
-
-pub data Event { laptop: Text, news: News }
-
-pub type News =
-  | saved(Change)
-  | received(from: Text, count: Int)
-  | found_fork(Point, trunk: Identity, branches: List<Identity>)
-  | renamed(Identity)
-  | rescued(Change, label: Identity)
-  | found_conflict(Conflict)
-  | has_conflict(Conflict)
-  | lost_message(to: Text)
-  | missed_message(from: Text)
-  | missed_for_good(from: Text)
-  | showed(Identity, settings: Map<Text, Change>)
 
 pub type World {
   pub readonly now: Int = 0,
@@ -296,8 +272,8 @@ fn World.deliver(edit self, packet: Packet) {
   }
 
   laptop = packet.to
-  if @is_retired(laptop) { return @tell(laptop, :missed_for_good(packet.from)) }
-  :running(node) = edit @machines[laptop] else return @tell(laptop, :missed_message(packet.from))
+  if @is_retired(laptop) { return @tell(laptop, :missed_while_retired(packet.from)) }
+  :running(node) = edit @machines[laptop] else return @tell(laptop, :missed_while_off(packet.from))
   identity = node.disk.identity()
   receipt = node.receive(packet.message)
   if packet.message is :answer(_, changes) | :delivery(changes) { @ledger.deliver(laptop, changes) }
@@ -315,23 +291,6 @@ fn World.deliver(edit self, packet: Packet) {
   if take receipt.reply is some(message) {
     @send(Packet { from: laptop, to: packet.from, message })
   }
-}
-
-fn news_of(receipt: Receipt, disk: Disk, from: Str) -> List<News> {
-  history = disk.history
-  var news = List<News>()
-  if not receipt.added.is_empty() { news.push(:received(from, receipt.added.size)) }
-  for point in receipt.forks {
-    news.push(:found_fork(point, history.identity_at(point), history.branches_at(point)))
-  }
-
-  for tag in receipt.added {
-    if history.is_rescued(tag) {
-      news.push(:rescued(history.changes[tag], history.labels[tag]))
-    }
-  }
-
-  news
 }
 
 fn World.tell_if_renamed(edit self, laptop: Str, old_identity: Identity) {

@@ -31,7 +31,7 @@ test "a peer finds a clone's fork before the two copies have met" {
 test "a laptop that has crashed misses messages, and keeps its disk" {
   var world = ann_and_bob()
   expect world.play([:crash("ann"), :sync("bob", "ann")])
-    == [Event { laptop: "ann", news: :missed_message("bob") }]
+    == [Event { laptop: "ann", news: :missed_while_off("bob") }]
   expect world.play([:restart("ann"), :sync("bob", "ann")])
     == [Event { laptop: "bob", news: :received("ann", 1) }]
 }
