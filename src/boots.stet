@@ -4,6 +4,8 @@
 // earlier ones too, and one entry for each boot says exactly what it holds.
 import ./change { Mark, Number, Tag }
 
+part proofs/summaries
+
 // The number of the last change that's held from each boot.
 pub data Summary { last_numbers: Map<Mark, Number> = Map() }
 
@@ -60,11 +62,4 @@ pub fn Boots.beyond(self, theirs: Summary) -> List<Tag> {
 // This searches from the end, since that's where changes are added and what peers lack.
 fn count_up_to(tags: [Tag], number: Int) -> Int {
   if tags.find_last_where(tag => tag.number <= number) is some(at) { at + 1 } else { 0 }
-}
-
-// A summary includes just the changes that are held, and those that their boots made before them.
-pub proof fn summary_is_of_held(boots: Boots, tag: Tag) {
-  claim boots.summary.includes(tag) == any last: Tag {
-    boots.has(last) and last.session.mark == tag.session.mark and tag.number <= last.number
-  }
 }

@@ -6,7 +6,7 @@ import ./history { History, adds_just, no_new_fork, only_forks_rename, precedes 
 import ./listing { Listing }
 import ./settings { Settings }
 
-part proofs/hiding, proofs/listing
+part proofs/contests, proofs/hiding, proofs/listing, proofs/winners
 
 // What a disk keeps track of for one setting. One map holds both parts, since every edit updates
 // both.
@@ -217,33 +217,4 @@ pub fn Disk.hidden_edits(self, keys: Set<Text>) -> Set<Tag> {
   }
 
   hidden
-}
-
-// A setting never shows an older edit than one that nothing on the laptop replaces.
-pub proof fn old_edits_stay_old(disk: Disk, change: Change) {
-  require disk.history.holds(change), not disk.history.has_replacement(change)
-
-  claim disk.settings.winners[change.key].stamp >= change.stamp
-}
-
-// Laptops that hold the same changes show the same settings, whatever order they came in.
-pub proof fn settings_agree(ours: Disk, theirs: Disk, key: Text) {
-  require ours.history.changes == theirs.history.changes
-
-  claim ours.settings.value(key) == theirs.settings.value(key)
-  claim ours.settings.winners.get(key) == theirs.settings.winners.get(key)
-
-  if ours.settings.winners.get(key) is some(winner) { winner_stands(ours, theirs, winner) }
-  if theirs.settings.winners.get(key) is some(winner) { winner_stands(theirs, ours, winner) }
-  prove ours.settings.winners.get(key)?.tag == theirs.settings.winners.get(key)?.tag
-}
-
-// They have the same conflicts too.
-pub proof fn conflicts_agree(ours: Disk, theirs: Disk, tag: Tag) {
-  require ours.history.changes == theirs.history.changes, ours.hides(tag)
-
-  claim theirs.hides(tag)
-
-  settings_agree(ours, theirs, ours.history.changes[tag].key)
-  prove every _, change in theirs.history.changes { ours.history.holds(change) }
 }

@@ -3,9 +3,9 @@
 import ./boots { Summary }
 import ./change { Change, Mark, Point, Tag }
 import ./disk { Disk, goes_on_from, lists_all_held, only_rivals_hide }
-import ./history { History, is_in_order, is_renamed_by_forks, lines_agree, only_own_forks_rename }
+import ./history { History, is_in_order, is_renamed_by_forks, only_own_forks_rename }
 
-part proofs/fleet, proofs/meeting
+part proofs/fleet, proofs/meeting, proofs/renaming
 
 // A meeting is these three messages in turn. Neither side remembers that it's in one, so any of
 // them may be lost, repeated or late, or arrive after a crash or a restore.
@@ -206,19 +206,4 @@ spec fn can_follow(changes: [Change], history: History) -> Bool {
 spec fn catches_up(changes: [Change], theirs: Summary, history: History) -> Bool {
   is_in_order(changes)
     and every tag, change in history.changes { theirs.includes(tag) or changes.has(change) }
-}
-
-proof fn renaming_is_reported(forks: [Point], before: History, after: History, point: Point) {
-  require is_renamed_by_forks(before, after, point), before.is_within(after)
-  require are_new_forks(forks, before, after), forks.is_empty()
-
-  claim after.identity_at(point) == before.identity_at(point)
-
-  lines_agree(before, after, point)
-  if after.identity_at(point).branch is some(first) and after.is_on_branch(point, first) {
-    fork = after.changes[first].follows
-    rivals = after.followers[fork]
-    prove before.holds(after.changes[rivals[0]]) and before.holds(after.changes[rivals[1]])
-    prove before.is_fork(fork)
-  }
 }
