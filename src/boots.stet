@@ -9,27 +9,13 @@ part proofs/summaries
 // The number of the last change that's held from each boot.
 pub data Summary { last_numbers: Map<Mark, Number> = Map() }
 
-pub spec fn Summary.includes(self, tag: Tag) -> Bool {
-  @last_numbers.get(tag.session.mark) is some(last) and tag.number <= last
-}
-
 pub type Boots { pub readonly summary: Summary = Summary {}, tags: Map<Mark, List<Tag>> = Map() }
   claim every mark: Mark {
     @summary.last_numbers.get(mark) == @tags.get(mark)?.last()?.number
   }
   claim every mark, tags in @tags { is_run_of(mark, tags) }
 
-spec fn is_run_of(mark: Mark, tags: [Tag]) -> Bool {
-  every j in 0..tags.size {
-    tags[j].session.mark == mark and every i in 0..j { tags[i].number <= tags[j].number }
-  }
-}
-
 pub fn Boots.new() -> Boots { Boots {} }
-
-pub spec fn Boots.has(self, tag: Tag) -> Bool {
-  @tags.get(tag.session.mark) is some(tags) and tags.has(tag)
-}
 
 pub fn Boots.add(edit self, tag: Tag) {
   claim every each: Tag { @has(each) == (each == tag or (old self).has(each)) }
@@ -62,4 +48,20 @@ pub fn Boots.beyond(self, theirs: Summary) -> List<Tag> {
 // This searches from the end, since that's where changes are added and what peers lack.
 fn count_up_to(tags: [Tag], number: Int) -> Int {
   if tags.find_last_where(tag => tag.number <= number) is some(at) { at + 1 } else { 0 }
+}
+
+// The rest of this file defines the terms that the claims use. None of it runs.
+
+pub spec fn Summary.includes(self, tag: Tag) -> Bool {
+  @last_numbers.get(tag.session.mark) is some(last) and tag.number <= last
+}
+
+spec fn is_run_of(mark: Mark, tags: [Tag]) -> Bool {
+  every j in 0..tags.size {
+    tags[j].session.mark == mark and every i in 0..j { tags[i].number <= tags[j].number }
+  }
+}
+
+pub spec fn Boots.has(self, tag: Tag) -> Bool {
+  @tags.get(tag.session.mark) is some(tags) and tags.has(tag)
 }

@@ -36,24 +36,6 @@ pub type Disk {
   claim every key, tracker in @trackers { is_drawn_from(tracker.contest, key, @history) }
   claim misses_no_edit(@trackers, @history, @head)
 
-spec fn is_drawn_from(contest: Contest, key: Text, history: History) -> Bool {
-  (every tag: Tag {
-    if contest.contenders.has(tag) { history.changes.get(tag)?.key == key }
-  })
-    and every tag: Tag {
-      contest.replaced.covers(tag)
-        == any _, later in history.changes { later.key == key and later.replaces.stands_for(tag) }
-    }
-}
-
-// The edit is held, nothing here replaces it, and its value isn't the winner's.
-pub spec fn Disk.hides(self, tag: Tag) -> Bool {
-  opaque
-  @history.changes.get(tag) is some(change)
-    and not @history.has_replacement(change)
-    and change.value != @settings.value(change.key)
-}
-
 // Each laptop that's set up from scratch needs a name of its own.
 pub fn Disk.new(name: Str) -> Disk { Disk { head: :start(name) } }
 
@@ -125,32 +107,6 @@ fn Disk.listing_for(self, tag: Tag, key: Str) -> Listing {
   tracker.backlog.listing_for(tag, @history.changes)
 }
 
-// The edit lists only what was held before it. Each earlier edit of its setting is listed by it, or
-// by an edit that leads up to it.
-pub spec fn lists_all_held(change: Change, before: History, after: History) -> Bool {
-  opaque
-  (every tag: Tag { before.changes.has(tag) or not change.lists(tag) })
-    and every _, held in before.changes {
-      held.key != change.key or after.is_listed_up_to(held, :after(change.tag))
-    }
-}
-
-// An edit goes on from the disk's own last edit, under the identity that the disk had. If that
-// branch has since forked, the edit starts another, and names it.
-pub spec fn goes_on_from(disk: Disk, change: Change) -> Bool {
-  history = disk.history
-  new_branch = Identity { origin: disk.identity().origin, branch: change.tag }
-
-  history.reaches(change.follows)
-    and history.identity_at(change.follows) == disk.identity()
-    and (if disk.head is :after(last) {
-      precedes(history.changes, last, change.follows)
-    } else {
-      true
-    })
-    and change.made_as == if history.is_fork(change.follows) { new_branch } else { disk.identity() }
-}
-
 // A session goes on for as long as one boot's changes directly follow each other.
 fn next_tag(follows: Point, mark: Mark) -> Tag {
   number = last_number(follows) + 1
@@ -217,4 +173,50 @@ pub fn Disk.hidden_edits(self, keys: Set<Text>) -> Set<Tag> {
   }
 
   hidden
+}
+
+// The rest of this file defines the terms that the claims use. None of it runs.
+
+spec fn is_drawn_from(contest: Contest, key: Text, history: History) -> Bool {
+  (every tag: Tag {
+    if contest.contenders.has(tag) { history.changes.get(tag)?.key == key }
+  })
+    and every tag: Tag {
+      contest.replaced.covers(tag)
+        == any _, later in history.changes { later.key == key and later.replaces.stands_for(tag) }
+    }
+}
+
+// The edit is held, nothing here replaces it, and its value isn't the winner's.
+pub spec fn Disk.hides(self, tag: Tag) -> Bool {
+  opaque
+  @history.changes.get(tag) is some(change)
+    and not @history.has_replacement(change)
+    and change.value != @settings.value(change.key)
+}
+
+// The edit lists only what was held before it. Each earlier edit of its setting is listed by it, or
+// by an edit that leads up to it.
+pub spec fn lists_all_held(change: Change, before: History, after: History) -> Bool {
+  opaque
+  (every tag: Tag { before.changes.has(tag) or not change.lists(tag) })
+    and every _, held in before.changes {
+      held.key != change.key or after.is_listed_up_to(held, :after(change.tag))
+    }
+}
+
+// An edit goes on from the disk's own last edit, under the identity that the disk had. If that
+// branch has since forked, the edit starts another, and names it.
+pub spec fn goes_on_from(disk: Disk, change: Change) -> Bool {
+  history = disk.history
+  new_branch = Identity { origin: disk.identity().origin, branch: change.tag }
+
+  history.reaches(change.follows)
+    and history.identity_at(change.follows) == disk.identity()
+    and (if disk.head is :after(last) {
+      precedes(history.changes, last, change.follows)
+    } else {
+      true
+    })
+    and change.made_as == if history.is_fork(change.follows) { new_branch } else { disk.identity() }
 }

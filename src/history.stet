@@ -18,123 +18,6 @@ pub type History {
   claim every _, change in @changes { is_labeled(change, @labels, @followers) }
   claim every tag: Tag { @boots.has(tag) == @changes.has(tag) }
 
-spec fn leads_to(changes: Map<Tag, Change>, point: Point) -> Bool {
-  if point is :after(tag) { changes.has(tag) } else { true }
-}
-
-spec fn has_no_gaps(changes: Map<Tag, Change>) -> Bool {
-  every tag, change in changes { change.tag == tag and leads_to(changes, change.follows) }
-}
-
-// Each change is listed once, under the point that it follows, and nothing else is.
-spec fn lists_followers(followers: Map<Point, List<Tag>>, changes: Map<Tag, Change>) -> Bool {
-  (every tag, change in changes {
-    followers.has(change.follows) and followers[change.follows].has(tag)
-  })
-    and every point, tags in followers {
-      tags.size > 0
-        and (every tag in tags { changes.has(tag) and changes[tag].follows == point })
-        and every i in 1..tags.size { tags[i] != tags[0] }
-    }
-}
-
-// A change that starts a branch names it, and any other is labeled like the change before it.
-spec fn due_label(
-  change: Change,
-  labels: Map<Tag, Identity>,
-  followers: Map<Point, List<Tag>>,
-) -> Identity? {
-  trunk = match change.follows {
-    :start(laptop) => Identity { origin: laptop }
-    :after(tag) => try labels.get(tag)
-  }
-
-  starts_branch = followers.get(change.follows) is some(tags) and tags.size > 1
-  if starts_branch { Identity { origin: trunk.origin, branch: change.tag } } else { trunk }
-}
-
-spec fn is_labeled(
-  change: Change,
-  labels: Map<Tag, Identity>,
-  followers: Map<Point, List<Tag>>,
-) -> Bool {
-  labels.has(change.tag) and due_label(change, labels, followers) == labels[change.tag]
-}
-
-pub spec fn is_in_order(changes: [Change]) -> Bool {
-  every j in 0..changes.size {
-    every i in 0..j { changes[i].tag.number <= changes[j].tag.number }
-  }
-}
-
-pub spec fn History.holds(self, change: Change) -> Bool { @changes.get(change.tag) == change }
-
-// Whether this change is on the line of those that lead up to the point.
-pub spec fn precedes(changes: Map<Tag, Change>, tag: Tag, point: Point) -> Bool {
-  decreases last_number(point)
-
-  claim if result { changes.has(tag) and tag.number <= last_number(point) }
-
-  :after(last) = point else return false
-  change = changes.get(last) else return false
-  change.tag == last and (last == tag or precedes(changes, tag, change.follows))
-}
-
-// A change here lists this one. In proofs/fleet, that's shown to mean just that one replaces it.
-pub spec fn History.has_replacement(self, change: Change) -> Bool {
-  any _, later in @changes { later.key == change.key and later.lists(change.tag) }
-}
-
-// A change on the line up to this point lists this one.
-pub spec fn History.is_listed_up_to(self, change: Change, point: Point) -> Bool {
-  any tag, later in @changes {
-    precedes(@changes, tag, point) and later.key == change.key and later.lists(change.tag)
-  }
-}
-
-// Whether this point is past a fork, on the branch that starts with `first`.
-pub spec fn History.is_on_branch(self, point: Point, first: Tag) -> Bool {
-  precedes(@changes, first, point) and @is_fork(@changes[first].follows)
-}
-
-pub spec fn History.is_within(self, larger: History) -> Bool {
-  every _, change in @changes { larger.holds(change) }
-}
-
-pub spec fn adds_just(change: Change, before: History, after: History) -> Bool {
-  not before.changes.has(change.tag) and after.holds(change) and every tag: Tag {
-    tag == change.tag or after.changes.get(tag) == before.changes.get(tag)
-  }
-}
-
-// Fresh session marks see to this.
-pub spec fn are_tags_unique(ours: History, theirs: History) -> Bool {
-  every tag, change in ours.changes { not theirs.changes.has(tag) or theirs.holds(change) }
-}
-
-// Our summary tells them just which of their changes we hold. Fresh marks see to this too.
-pub spec fn is_summary_exact(ours: History, theirs: History) -> Bool {
-  every tag, _ in theirs.changes { ours.boots.summary.includes(tag) == ours.changes.has(tag) }
-}
-
-// The point has a new identity exactly if it's now on a branch that starts after its old identity
-// did. The new one has the same origin, and is named after a branch that it's newly on.
-pub spec fn is_renamed_by_forks(before: History, after: History, point: Point) -> Bool {
-  if not before.reaches(point) or not after.reaches(point) { return false }
-  was = before.identity_at(point)
-  now = after.identity_at(point)
-  has_forked = any first: Tag {
-    after.is_on_branch(point, first) and first.number > first_number(was)
-  }
-
-  if not has_forked { return now == was }
-  now != was
-    and now.origin == was.origin
-    and now.branch is some(first)
-    and after.is_on_branch(point, first)
-    and not before.is_on_branch(point, first)
-}
-
 pub fn History.new() -> History { History {} }
 
 // Whether the history holds everything that leads up to this point.
@@ -286,4 +169,123 @@ pub fn History.add(edit self, change: Change) -> Bool {
 fn only_follower(followers: Map<Point, List<Tag>>, point: Point) -> Tag? {
   tags = try followers.get(point)
   if tags.size == 1 { tags[0] } else { none }
+}
+
+// The rest of this file defines the terms that the claims use. None of it runs.
+
+spec fn leads_to(changes: Map<Tag, Change>, point: Point) -> Bool {
+  if point is :after(tag) { changes.has(tag) } else { true }
+}
+
+spec fn has_no_gaps(changes: Map<Tag, Change>) -> Bool {
+  every tag, change in changes { change.tag == tag and leads_to(changes, change.follows) }
+}
+
+// Each change is listed once, under the point that it follows, and nothing else is.
+spec fn lists_followers(followers: Map<Point, List<Tag>>, changes: Map<Tag, Change>) -> Bool {
+  (every tag, change in changes {
+    followers.has(change.follows) and followers[change.follows].has(tag)
+  })
+    and every point, tags in followers {
+      tags.size > 0
+        and (every tag in tags { changes.has(tag) and changes[tag].follows == point })
+        and every i in 1..tags.size { tags[i] != tags[0] }
+    }
+}
+
+// A change that starts a branch names it, and any other is labeled like the change before it.
+spec fn due_label(
+  change: Change,
+  labels: Map<Tag, Identity>,
+  followers: Map<Point, List<Tag>>,
+) -> Identity? {
+  trunk = match change.follows {
+    :start(laptop) => Identity { origin: laptop }
+    :after(tag) => try labels.get(tag)
+  }
+
+  starts_branch = followers.get(change.follows) is some(tags) and tags.size > 1
+  if starts_branch { Identity { origin: trunk.origin, branch: change.tag } } else { trunk }
+}
+
+spec fn is_labeled(
+  change: Change,
+  labels: Map<Tag, Identity>,
+  followers: Map<Point, List<Tag>>,
+) -> Bool {
+  labels.has(change.tag) and due_label(change, labels, followers) == labels[change.tag]
+}
+
+pub spec fn is_in_order(changes: [Change]) -> Bool {
+  every j in 0..changes.size {
+    every i in 0..j { changes[i].tag.number <= changes[j].tag.number }
+  }
+}
+
+pub spec fn History.holds(self, change: Change) -> Bool { @changes.get(change.tag) == change }
+
+// Whether this change is on the line of those that lead up to the point.
+pub spec fn precedes(changes: Map<Tag, Change>, tag: Tag, point: Point) -> Bool {
+  decreases last_number(point)
+
+  claim if result { changes.has(tag) and tag.number <= last_number(point) }
+
+  :after(last) = point else return false
+  change = changes.get(last) else return false
+  change.tag == last and (last == tag or precedes(changes, tag, change.follows))
+}
+
+// A change here lists this one. In proofs/fleet, that's shown to mean just that one replaces it.
+pub spec fn History.has_replacement(self, change: Change) -> Bool {
+  any _, later in @changes { later.key == change.key and later.lists(change.tag) }
+}
+
+// A change on the line up to this point lists this one.
+pub spec fn History.is_listed_up_to(self, change: Change, point: Point) -> Bool {
+  any tag, later in @changes {
+    precedes(@changes, tag, point) and later.key == change.key and later.lists(change.tag)
+  }
+}
+
+// Whether this point is past a fork, on the branch that starts with `first`.
+pub spec fn History.is_on_branch(self, point: Point, first: Tag) -> Bool {
+  precedes(@changes, first, point) and @is_fork(@changes[first].follows)
+}
+
+pub spec fn History.is_within(self, larger: History) -> Bool {
+  every _, change in @changes { larger.holds(change) }
+}
+
+pub spec fn adds_just(change: Change, before: History, after: History) -> Bool {
+  not before.changes.has(change.tag) and after.holds(change) and every tag: Tag {
+    tag == change.tag or after.changes.get(tag) == before.changes.get(tag)
+  }
+}
+
+// Fresh session marks see to this.
+pub spec fn are_tags_unique(ours: History, theirs: History) -> Bool {
+  every tag, change in ours.changes { not theirs.changes.has(tag) or theirs.holds(change) }
+}
+
+// Our summary tells them just which of their changes we hold. Fresh marks see to this too.
+pub spec fn is_summary_exact(ours: History, theirs: History) -> Bool {
+  every tag, _ in theirs.changes { ours.boots.summary.includes(tag) == ours.changes.has(tag) }
+}
+
+// The point has a new identity exactly if it's now on a branch that starts after its old identity
+// did. The new one has the same origin, and is named after a branch that it's newly on.
+pub spec fn is_renamed_by_forks(before: History, after: History, point: Point) -> Bool {
+  if not before.reaches(point) or not after.reaches(point) { return false }
+  was = before.identity_at(point)
+  now = after.identity_at(point)
+  has_forked = any first: Tag {
+    after.is_on_branch(point, first) and first.number > first_number(was)
+  }
+
+  if not has_forked { return now == was }
+  now != was
+    and now.origin == was.origin
+    and now.branch is some(first)
+    and after.is_on_branch(point, first)
+    and not before.is_on_branch(point, first)
 }

@@ -170,6 +170,8 @@ fn Node.merge(edit self, changes: [Change]) -> Receipt {
   receipt
 }
 
+// The rest of this file defines the terms that the claims use. None of it runs.
+
 // Nothing is dropped or altered, and nothing is added but what arrived.
 spec fn is_merge(before: History, after: History, arrived: [Change]) -> Bool {
   (every _, change in before.changes { after.holds(change) })
