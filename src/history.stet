@@ -3,7 +3,7 @@
 import ./boots { Boots, Summary }
 import ./change { Change, Identity, Point, Tag, last_number }
 
-part proofs/labels, proofs/lines, proofs/rescues
+part proofs/arrivals, proofs/labels, proofs/lines, proofs/rescues
 
 pub type History {
   pub readonly changes: Map<Tag, Change> = Map(),

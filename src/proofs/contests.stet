@@ -2,6 +2,7 @@
 part of disk
 
 import ../contest { has_entered }
+import ../history { arrival_ends_its_session, arrival_replaces_what_it_lists }
 
 proof fn contests_keep_up(change: Change, was: Disk, history: History, trackers: Trackers) {
   require adds_just(change, was.history, history), trackers.has(change.key)
@@ -20,17 +21,8 @@ proof fn contests_keep_up(change: Change, was: Disk, history: History, trackers:
       and tracker.contest.contenders.has(tag) == not history.has_replacement(each)
   }
 
-  prove every tag, _ in was.history.changes {
-    tag.session != change.tag.session or tag.number < change.tag.number
-  } by {
-    session_is_whole(was.history, tag)
-  }
-
-  prove every each: Change {
-    history.has_replacement(each)
-      == (was.history.has_replacement(each) or each.key == change.key and change.lists(each.tag))
-  }
-
+  arrival_ends_its_session(change, was.history, history)
+  arrival_replaces_what_it_lists(change, was.history, history)
   prove every tag: Tag {
     (was.trackers.get(change.key)?.contest else Contest()).replaced.covers(tag)
       == any _, later in was.history.changes {

@@ -45,11 +45,7 @@ proof fn arrival_is_noted(change: Change, was: Disk, history: History, trackers:
   claim misses_no_edit(trackers, history, was.head)
 
   listings_agree(was.history, history, was.head)
-  prove every tag, _ in was.history.changes {
-    tag.session != change.tag.session or tag.number < change.tag.number
-  } by {
-    session_is_whole(was.history, tag)
-  }
+  arrival_ends_its_session(change, was.history, history)
 }
 
 proof fn edit_lists_the_rest(change: Change, was: Disk, history: History, trackers: Trackers) {

@@ -53,10 +53,7 @@ proof fn winners_keep_up(
 
   claim every _, each in history.changes { history.has_replacement(each) or settings.beats(each) }
 
-  prove every each: Change {
-    history.has_replacement(each)
-      == (was.history.has_replacement(each) or each.key == change.key and change.lists(each.tag))
-  }
+  arrival_replaces_what_it_lists(change, was.history, history)
 }
 
 // A new edit is the only one of its setting that has no replacement.
