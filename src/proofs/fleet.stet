@@ -19,7 +19,7 @@ pub type Fleet {
   drawn_by: Map<Mark, Size> = Map(),        // The node that drew each mark.
   // The history that each edit's laptop had just before it.
   made_over: Map<Tag, History> = Map(),
-  turns: Map<Tag, Size> = Map(),  // How many edits were made before each.
+  positions: Map<Tag, Size> = Map(),  // How many edits were made before each.
 }
   // Nodes and messages hold only what users made, just as they made it. No other step is an edit.
   claim every node in @nodes { node.disk.history.is_within(@edits) }
@@ -33,7 +33,7 @@ pub type Fleet {
   claim every tag, change in @edits.changes {
     @made_over.get(tag) is some(before) and was_made_over(change, before, @edits)
   }
-  claim are_in_turn(@turns, @made_over, @edits)
+  claim are_made_in_order(@positions, @made_over, @edits)
   // The edits that one node has made, in all of its boots, lie on one line.
   claim every at, node in @nodes { @drawn_by.get(node.mark) == at }
   claim every tag, _ in @edits.changes {
@@ -95,8 +95,8 @@ pub fn Fleet.set(edit self, at: Size, key: Str, value: Str?, now: Int) -> Change
   }
 
   @made_over[change.tag] = held
-  @turns[change.tag] = @turns.size
-  proof turns_go_on(change, old self, @turns, @made_over, @edits)
+  @positions[change.tag] = @positions.size
+  proof order_goes_on(change, old self, @positions, @made_over, @edits)
   proof listings_agree(@nodes[at].disk.history, @edits, :after(change.tag))
   prove was_made_over(change, was.history, @edits)
   prove every tag, each in (old @edits).changes {
@@ -109,34 +109,40 @@ pub fn Fleet.set(edit self, at: Size, key: Str, value: Str?, now: Int) -> Change
 }
 
 // Each edit was made after all those that its laptop held.
-spec fn are_in_turn(turns: Map<Tag, Size>, made_over: Map<Tag, History>, edits: History) -> Bool {
+spec fn are_made_in_order(
+  positions: Map<Tag, Size>,
+  made_over: Map<Tag, History>,
+  edits: History,
+) -> Bool {
   opaque
-  (every tag, turn in turns { edits.changes.has(tag) and turn < turns.size })
+  (every tag, position in positions { edits.changes.has(tag) and position < positions.size })
     and every tag, _ in edits.changes {
-      turns.get(tag) is some(turn)
+      positions.get(tag) is some(position)
         and made_over.get(tag) is some(before)
-        and every held, _ in before.changes { turns.get(held) is some(earlier) and earlier < turn }
+        and every held, _ in before.changes {
+          positions.get(held) is some(earlier) and earlier < position
+        }
     }
 }
 
-proof fn turns_go_on(
+proof fn order_goes_on(
   change: Change,
   was: Fleet,
-  turns: Map<Tag, Size>,
+  positions: Map<Tag, Size>,
   made_over: Map<Tag, History>,
   edits: History,
 ) {
   require adds_just(change, was.edits, edits)
   require made_over.get(change.tag) is some(before) and before.is_within(was.edits)
-  require turns.get(change.tag) == was.turns.size
-  require was.turns.has(change.tag) or turns.size == was.turns.size + 1
+  require positions.get(change.tag) == was.positions.size
+  require was.positions.has(change.tag) or positions.size == was.positions.size + 1
   require every tag: Tag {
     tag == change.tag
-      or turns.get(tag) == was.turns.get(tag)
+      or positions.get(tag) == was.positions.get(tag)
         and identical(made_over.get(tag), was.made_over.get(tag))
   }
 
-  claim are_in_turn(turns, made_over, edits)
+  claim are_made_in_order(positions, made_over, edits)
 }
 
 spec fn was_made_over(change: Change, before: History, edits: History) -> Bool {
@@ -294,7 +300,7 @@ pub proof fn replacements_are_exact(fleet: Fleet, at: Size, change: Change) {
 // Edits never replace each other in a circle, so each setting that has an edit has a winner.
 pub proof fn every_setting_has_a_winner(fleet: Fleet, at: Size, change: Change) {
   require at < fleet.nodes.size, fleet.nodes[at].disk.history.holds(change)
-  decreases fleet.turns.size - (fleet.turns.get(change.tag) else 0)
+  decreases fleet.positions.size - (fleet.positions.get(change.tag) else 0)
 
   claim fleet.nodes[at].disk.settings.winners.has(change.key)
 
@@ -304,7 +310,7 @@ pub proof fn every_setting_has_a_winner(fleet: Fleet, at: Size, change: Change) 
     if fleet.replaces(later, change) { fleet.nodes[at].disk.settings.winners.has(change.key) }
   } by {
     prove fleet.edits.holds(later)
-    prove fleet.turns[change.tag] < fleet.turns[tag] < fleet.turns.size
+    prove fleet.positions[change.tag] < fleet.positions[tag] < fleet.positions.size
     every_setting_has_a_winner(fleet, at, later)
   }
 }

@@ -4,7 +4,7 @@ part of disk
 import ../settings { has_updated }
 
 // A setting never shows an older edit than one that nothing on the laptop replaces.
-pub proof fn old_edits_stay_old(disk: Disk, change: Change) {
+pub proof fn latest_unreplaced_edit_wins(disk: Disk, change: Change) {
   require disk.history.holds(change), not disk.history.has_replacement(change)
 
   claim disk.settings.winners[change.key].stamp >= change.stamp
