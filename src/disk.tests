@@ -1,3 +1,5 @@
+import ./samples { disk_of }
+
 test "numbers go on across a restart, in a new session" {
   var disk = Disk("ann")
   tags = [1, 1, 2].map(mark => disk.set("theme", "dark", u64(mark), 0).tag)
@@ -60,12 +62,6 @@ test "a removal keeps an older edit from showing, even one that arrives after it
 }
 
 fn Disk.hidden_themes(self) -> Set<Tag> { @hidden_edits(Set.of(["theme"])) }
-
-fn disk_of(changes: [Change]) -> Disk {
-  var disk = Disk("dan")
-  for change in changes { expect disk.keep(change) }
-  disk
-}
 
 test "an edit is hidden by one that never saw it, unless their values are the same" {
   values: List<Text?> = ["dark", "unset", none]

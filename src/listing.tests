@@ -1,5 +1,7 @@
 import random
 import ./disk { Disk }
+import ./node { Node, meet }
+import ./samples { disk_of }
 
 // Each of these laptops starts afresh, catches up and edits the theme.
 fn edits_in_turn(count: Int) -> List<Change> {
@@ -9,12 +11,6 @@ fn edits_in_turn(count: Int) -> List<Change> {
   }
 
   changes
-}
-
-fn disk_of(changes: [Change], name: Str = "dan") -> Disk {
-  var disk = Disk(name)
-  for change in changes { expect disk.keep(change) }
-  disk
 }
 
 test "an edit replaces all that its bases list, whichever edits arrive in any order" (seed: u64) {
@@ -47,4 +43,24 @@ test "a disk reads each base once, in whatever order the edits arrive" (seed: u6
   }
 
   expect tags_read <= 2 * changes.sum(change => change.replaces.tags.size)
+}
+
+// Each laptop that catches up has to read the tags that the edits spell out.
+test "edits spell out only a few tags each, however often a laptop starts afresh" (seed: u64) {
+  var rng = random.new(seed), keeper = Node.boot(Disk("ann"), rng.next()), image = Disk("bob")
+  (image_round, most_edits, keeper_odds) = (rng.below(20), rng.between(1, 3), rng.between(1, 9))
+  is_replaced = rng.below(2) == 0
+  for round in 0..120 {
+    var node = Node.boot(if is_replaced { Disk("pc{round}") } else { image }, rng.next())
+    if rng.below(4) == 0 { _ = node.set("font", "{round}", round) }
+    _ = meet(edit node, edit keeper)
+    for _ in 0..rng.between(1, most_edits) { _ = node.set("theme", "{round}", round) }
+    if rng.below(keeper_odds) == 0 { _ = keeper.set("theme", none, round) }
+    if round == image_round { image = node.disk }
+    _ = meet(edit node, edit keeper)
+    if is_replaced and rng.below(4) > 0 { keeper = node }
+  }
+
+  changes = keeper.disk.history.changes.values()
+  expect changes.sum(change => change.replaces.tags.size) <= 8 * changes.size
 }
