@@ -57,39 +57,58 @@ pub fn checked_run(steps: [Step], seed: u64) -> Text {
   outcome.output
 }
 
+// The kinds of step that are drawn, and how often each is.
+table Draw    | weight: Int {
+  set         | 5
+  unset       | 2
+  sync        | 7
+  backup      | 1
+  restore     | 2
+  add_laptop  | 1
+  crash       | 1
+  cut         | 1
+  mend        | 2
+  links       | 1
+  wait        | 1
+  show        | 1
+  close_clock | 2
+  far_clock   | 1
+  restart     | 1
+  retire      | 1
+}
+
 // Unlike a story, this restores any laptop from any backup, copies disks that are off, and changes
 // the links while messages are on their way.
 fn wild_steps(seed: u64, may_retire: Bool = false) -> List<Step> {
   var rng = random.new(seed), names: List<Text> = ["ann", "bob"], off = Set<Text>()
   var steps: List<Step> = [:laptop("ann"), :laptop("bob"), :backup("ann", "0"), :backup("bob", "1")]
+  kinds = Draw.all.filter(kind => may_retire or kind != :retire)
+  draws = kinds.flat_map(kind => List.filled(kind.weight, kind))
   for time in 0..135 {
     rng.shuffle(edit names)
     (name, peer) = (copy names[0], copy names[1])
-    step: Step = match rng.below(if may_retire { 30 } else { 29 }) {
-      0..=4 if not off.has(name) =>
+    step: Step = match draws[rng.below(draws.size)] {
+      :set if not off.has(name) =>
         :set(name, "key{rng.below(3)}", "{if rng.below(2) == 0 { time } else { 0 }}")
-      5 | 6 if not off.has(name) => :unset(name, "key{rng.below(3)}")
-      7..=13 if not off.has(name) => :sync(name, peer)
-      14 => :backup(name, "{rng.below(2)}")
-      15 | 16 => :restore(name, "{rng.below(2)}")
-      17 if names.size < 5 => if rng.below(4) == 0 {
+      :unset if not off.has(name) => :unset(name, "key{rng.below(3)}")
+      :sync if not off.has(name) => :sync(name, peer)
+      :backup => :backup(name, "{rng.below(2)}")
+      :restore => :restore(name, "{rng.below(2)}")
+      :add_laptop if names.size < 5 => if rng.below(4) == 0 {
         :laptop("pc{time}")
       } else {
         :clone(name, "pc{time}")
       }
-      18 => :crash(name)
-      19 => :cut(name, peer)
-      20 | 21 => :mend(name, peer)
-      22 => :links(Faults {
-        loss: rng.below(40),
-        repeat: rng.below(101),
-        delay: u32(rng.below(12)),
-      })
-      23 => :wait(u32(rng.below(6)))
-      24 => :show(name)
-      25 | 26 => :clock(name, rng.between(-20, 20))  // Close enough for stamps to tie.
-      27 => :clock(name, rng.between(-1, 1) * 4_294_967_295)
-      29 => {
+      :crash => :crash(name)
+      :cut => :cut(name, peer)
+      :mend => :mend(name, peer)
+      :links =>
+        :links(Faults { loss: rng.below(40), repeat: rng.below(101), delay: u32(rng.below(12)) })
+      :wait => :wait(u32(rng.below(6)))
+      :show => :show(name)
+      :close_clock => :clock(name, rng.between(-20, 20))  // Close enough for stamps to tie.
+      :far_clock => :clock(name, rng.between(-1, 1) * 4_294_967_295)
+      :retire => {
         // Most users move to a clone first, or few runs would get past their retires.
         if names.size == 2 or rng.below(3) > 0 {
           steps.push(:clone(name, "pc{time}"))
@@ -98,7 +117,8 @@ fn wild_steps(seed: u64, may_retire: Bool = false) -> List<Step> {
 
         :retire(name)
       }
-      else => :restart(name)
+      // A restart also takes the place of a step that can't happen now.
+      :restart | :set | :unset | :sync | :add_laptop => :restart(name)
     }
 
     match step {
