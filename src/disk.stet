@@ -137,7 +137,7 @@ pub fn Disk.keep(edit self, change: Change) -> Bool {
   tracker.contest.enter(change)
   tracker.backlog.add(change)
   proof contests_keep_up(change, old self, @history, @trackers)
-  @settings.update(change, @trackers[change.key].contest, @history)
+  @settings.update(change, tracker.contest, @history)
   proof winners_keep_up(change, old self, @history, @trackers[change.key].contest, @settings)
   proof arrival_is_noted(change, old self, @history, @trackers)
   true
