@@ -3,6 +3,7 @@
 import server/scenarios { CommandResult, run_command, write_file }
 
 const examples: [(Str, Str)] = embed "../examples/"
+const readme: Str = embed "../README.md"
 
 pub fn with_tool(scene: fn()) { scenarios.run(main, autostart: false, scene) }
 
@@ -32,6 +33,12 @@ test "each example prints what's kept beside it" with scenarios {
     expect run_command("run -", input: example_file("{name}.txt"))
       == printed(example_file("{name}.out"))
   })
+}
+
+test "README.md shows its example's whole script and output" {
+  lines = example_file(each("restore.txt", "restore.out")).lines()
+  indented = lines.map(line => if line.is_empty() { "\n" } else { "    {line}\n" })
+  expect readme.contains("\n\n{indented.join("")}\n")
 }
 
 test "a script is read from a file, with CR LF, comments and extra spaces" with scenarios {
