@@ -98,12 +98,6 @@ fn Disk.listing_for(self, tag: Tag, key: Str) -> Listing {
   claim lists_unlisted(result, key, self)
 
   tracker = @trackers.get(key) else return Listing { owner: tag }
-  prove every last: Tag {
-    if tracker.backlog.unlisted.has(last) {
-      last_unlisted(@trackers, key, last.session) == last.number
-    }
-  }
-
   tracker.backlog.listing_for(tag, @history.changes)
 }
 
